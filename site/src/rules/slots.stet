@@ -32,6 +32,12 @@ pub fn Slots.whole_morning() -> Slots {
   Slots { bits: (1 << slot_count) - 1 }
 }
 
+pub fn Slots.only(slot: Slot) -> Slots {
+  claim every other: Int { result.has(other) == (other == slot) }
+
+  Slots { bits: 1 << slot }
+}
+
 pub fn Slots.is_empty(self) -> Bool {
   claim result == every slot in 0..slot_count { not @has(slot) }
 

@@ -1,0 +1,115 @@
+// A batch is one recipe on its way through the kitchen. The window of one of its steps is every
+// slot at which that step could start, in some way of finishing the batch.
+import ./kitchen { Kitchen }
+import ./recipes { Recipe, Step }
+import ./slots { Slot, Slots, slot_count }
+
+// `starts` has the first slot of each step that's been booked.
+pub type Batch { pub readonly recipe: Recipe, pub readonly starts: List<Slot> }
+  claim @starts.size <= @recipe.steps.size
+  // The steps stay in order, and between two of them the dough rises as long as the recipe says.
+  claim every i in 1..@starts.size { may_follow(@recipe.steps[i - 1], @starts[i - 1], @starts[i]) }
+
+// Whether the step after this one may begin at `next_start`.
+pub spec fn may_follow(step: Step, start: Int, next_start: Int) -> Bool {
+  step.min_rise <= next_start - (start + step.length) <= step.max_rise
+}
+
+pub spec fn has_room(kitchen: Kitchen, step: Step, start: Int) -> Bool {
+  0 <= start <= slot_count - step.length
+    and every slot in start..start + step.length { kitchen.free(step.task.station).has(slot) }
+}
+
+pub fn Batch.new(take recipe: Recipe) -> Batch { Batch { recipe, starts: [] } }
+
+pub fn Batch.is_booked(self) -> Bool { @starts.size == @recipe.steps.size }
+
+pub fn Batch.next_step(self) -> Step? { @recipe.steps.get(@starts.size) }
+
+pub fn Batch.book(edit self, start: Slot) {
+  proved require not @is_booked()
+  proved require if @starts.last() is some(last) {
+    may_follow(@recipe.steps[@starts.size - 1], last, start)
+  }
+
+  @starts.push(start)
+}
+
+// Whether this step can start here, if the steps after it are left out of account.
+pub spec fn Batch.can_reach(self, kitchen: Kitchen, index: Int, start: Int) -> Bool {
+  if not (@starts.size <= index < @recipe.steps.size) { return false }
+  if not has_room(kitchen, @recipe.steps[index], start) { return false }
+  if index == 0 { return true }
+
+  previous = @recipe.steps[index - 1]
+  if index == @starts.size { return may_follow(previous, @starts[index - 1], start) }
+  any earlier in 0..slot_count {
+    may_follow(previous, earlier, start) and @can_reach(kitchen, index - 1, earlier)
+  }
+}
+
+// Whether this step can start here, if the steps before it are left out of account.
+pub spec fn Batch.can_finish(self, kitchen: Kitchen, index: Int, start: Int) -> Bool {
+  if not (0 <= index < @recipe.steps.size) { return false }
+
+  step = @recipe.steps[index]
+  if not has_room(kitchen, step, start) { return false }
+  index == @recipe.steps.size - 1 or any later in 0..slot_count {
+    may_follow(step, start, later) and @can_finish(kitchen, index + 1, later)
+  }
+}
+
+fn Batch.reachable(self, kitchen: Kitchen, index: Int) -> Slots {
+  require @starts.size <= index < @recipe.steps.size
+  claim every start: Int { result.has(start) == @can_reach(kitchen, index, start) }
+
+  step = @recipe.steps[index]
+  room = kitchen.free(step.task.station).run_starts(step.length)
+  if index == 0 { return room }
+
+  previous = @recipe.steps[index - 1]
+  earlier = if index == @starts.size {
+    Slots.only(@starts[index - 1])
+  } else {
+    @reachable(kitchen, index - 1)
+  }
+
+  risen = earlier.after(previous.soonest_next(), previous.latest_next())
+  prove every start in 0..slot_count {
+    risen.has(start) == any other in 0..slot_count {
+      may_follow(previous, other, start) and earlier.has(other)
+    }
+  }
+
+  room.within(risen)
+}
+
+fn Batch.finishable(self, kitchen: Kitchen, index: Int) -> Slots {
+  require 0 <= index < @recipe.steps.size
+  claim every start: Int { result.has(start) == @can_finish(kitchen, index, start) }
+
+  step = @recipe.steps[index]
+  room = kitchen.free(step.task.station).run_starts(step.length)
+  if index == @recipe.steps.size - 1 { return room }
+
+  later = @finishable(kitchen, index + 1)
+  room.within(later.before(step.soonest_next(), step.latest_next()))
+}
+
+// The window of a step that hasn't been booked. plans.stet proves that it's exact.
+pub fn Batch.window(self, kitchen: Kitchen, index: Int) -> Slots {
+  require @starts.size <= index < @recipe.steps.size
+
+  @reachable(kitchen, index).within(@finishable(kitchen, index))
+}
+
+pub fn Batch.is_spoiled(self, kitchen: Kitchen) -> Bool {
+  not @is_booked() and @window(kitchen, @starts.size).is_empty()
+}
+
+// Where the next step may be booked. That can be outside its window, since a baker may give up a
+// batch for the sake of getting in the other's way.
+pub fn Batch.openings(self, kitchen: Kitchen) -> Slots {
+  if @is_booked() or @is_spoiled(kitchen) { return Slots.empty() }
+  @reachable(kitchen, @starts.size)
+}
