@@ -76,9 +76,8 @@ fn Batch.reachable(self, kitchen: Kitchen, index: Int) -> Slots {
 
   risen = earlier.after(previous.soonest_next(), previous.latest_next())
   prove every start in 0..slot_count {
-    risen.has(start) == any other in 0..slot_count {
-      may_follow(previous, other, start) and earlier.has(other)
-    }
+    risen.has(start)
+      == any other in 0..slot_count { may_follow(previous, other, start) and earlier.has(other) }
   }
 
   room.within(risen)
