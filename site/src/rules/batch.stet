@@ -4,8 +4,18 @@ import ./kitchen { Kitchen }
 import ./recipes { Recipe, Step }
 import ./slots { Slot, Slots, slot_count }
 
+pub type Baker = blue | red
+
+pub fn Baker.other(self) -> Baker {
+  if self == :blue { :red } else { :blue }
+}
+
 // `starts` has the first slot of each step that's been booked.
-pub type Batch { pub readonly recipe: Recipe, pub readonly starts: List<Slot> }
+pub type Batch {
+  pub readonly baker: Baker,
+  pub readonly recipe: Recipe,
+  pub readonly starts: List<Slot>,
+}
   claim @starts.size <= @recipe.steps.size
   // The steps stay in order, and between two of them the dough rises as long as the recipe says.
   claim every i in 1..@starts.size { may_follow(@recipe.steps[i - 1], @starts[i - 1], @starts[i]) }
@@ -20,7 +30,7 @@ pub spec fn has_room(kitchen: Kitchen, step: Step, start: Int) -> Bool {
     and every slot in start..start + step.length { kitchen.free(step.task.station).has(slot) }
 }
 
-pub fn Batch.new(take recipe: Recipe) -> Batch { Batch { recipe, starts: [] } }
+pub fn Batch.new(baker: Baker, take recipe: Recipe) -> Batch { Batch { baker, recipe, starts: [] } }
 
 pub fn Batch.is_booked(self) -> Bool { @starts.size == @recipe.steps.size }
 

@@ -2,14 +2,14 @@ import ./recipes { Bread }
 
 // Rye mixes for 1, rises for 3 to 5, is shaped for 1, rises for 2 to 4, and bakes for 4.
 fn rye(starts: List<Slot>) -> Batch {
-  var batch = Batch(Bread.rye.recipe())
+  var batch = Batch(:blue, Bread.rye.recipe())
   for start in starts { batch.book(start) }
   batch
 }
 
 test "every recipe fits in an empty kitchen, and ends in the oven" {
   recipe = each(Bread.all).recipe()
-  expect not Batch(recipe).is_spoiled(Kitchen())
+  expect not Batch(:blue, recipe).is_spoiled(Kitchen())
   expect recipe.steps.last()?.task == :bake
 }
 

@@ -1,0 +1,151 @@
+// A game is the two bakers' batches and the kitchen that they share.
+import ./batch { Baker, Batch }
+import ./kitchen { Kitchen, Station }
+import ./recipes { Bread }
+import ./slots { Slot, slot_count }
+
+// Books the next step of the batch at this position.
+pub data Move { batch: Size, start: Slot }
+pub type IllegalMove {}
+
+pub type Game {
+  pub readonly batches: List<Batch>,
+  pub readonly kitchen: Kitchen,
+  // Whose turn it would be if both still had something to book.
+  due: Baker,
+}
+  // Two bookings never share a slot on the same equipment.
+  claim every a, one in @batches {
+    every b, other in @batches {
+      every i in 0..one.starts.size {
+        every j in 0..other.starts.size { (a, i) == (b, j) or are_apart(one, i, other, j) }
+      }
+    }
+  }
+  // Every booking is over by the time that the shop opens.
+  claim every batch in @batches {
+    every i in 0..batch.starts.size { end_of(batch, i) <= slot_count }
+  }
+  // The kitchen is free at just the times that nobody has booked.
+  claim every station: Station {
+    every slot in 0..slot_count {
+      @kitchen.free(station).has(slot)
+        == not any batch in @batches { occupies(batch, station, slot) }
+    }
+  }
+
+spec fn end_of(batch: Batch, index: Int) -> Int {
+  require 0 <= index < batch.starts.size
+
+  batch.starts[index] + batch.recipe.steps[index].length
+}
+
+spec fn are_apart(one: Batch, i: Int, other: Batch, j: Int) -> Bool {
+  require 0 <= i < one.starts.size and 0 <= j < other.starts.size
+
+  one.recipe.steps[i].task.station != other.recipe.steps[j].task.station
+    or end_of(one, i) <= other.starts[j]
+    or end_of(other, j) <= one.starts[i]
+}
+
+spec fn occupies(batch: Batch, station: Station, slot: Int) -> Bool {
+  any i in 0..batch.starts.size {
+    batch.recipe.steps[i].task.station == station and batch.starts[i] <= slot < end_of(batch, i)
+  }
+}
+
+// Blue's batches come first in the list.
+pub fn Game.new(blue: [Bread], red: [Bread], first: Baker = :blue) -> Game {
+  batches =
+    blue.map(bread => Batch(:blue, bread.recipe())) + red.map(bread => Batch(:red, bread.recipe()))
+  Game { batches, kitchen: Kitchen(), due: first }
+}
+
+fn Game.can_book(self, baker: Baker) -> Bool {
+  @batches.any(
+    batch => batch.baker == baker and not batch.is_booked() and not batch.is_spoiled(@kitchen)
+  )
+}
+
+// A baker who has nothing left to book is skipped. It's none once the game is over.
+pub fn Game.turn(self) -> Baker? {
+  // The game never ends while a batch could still be saved.
+  claim (result is none)
+    == every batch in @batches { batch.is_booked() or batch.is_spoiled(@kitchen) }
+
+  // Nobody is ever asked for a move that they don't have.
+  claim if result is some(baker) {
+    any batch in @batches {
+      batch.baker == baker and not batch.openings(@kitchen).is_empty()
+    }
+  }
+
+  if @can_book(@due) { return @due }
+  if @can_book(@due.other()) { return @due.other() }
+  none
+}
+
+pub fn Game.allows(self, move: Move) -> Bool {
+  batch = @batches.get(move.batch) else return false
+  @turn() == batch.baker and batch.openings(@kitchen).has(move.start)
+}
+
+pub fn Game.play(edit self, move: Move) {
+  claim succeeds
+    == old (@batches.get(move.batch) is some(batch)
+      and @turn() == batch.baker
+      and not batch.is_spoiled(@kitchen)
+      and batch.can_reach(@kitchen, batch.starts.size, move.start))
+  claim if fails { identical(self, old self) }
+
+  // A move adds its one booking, and never moves or drops another.
+  claim @batches.size == old @batches.size
+  claim if succeeds {
+    every i, batch in old @batches {
+      @batches[i].starts == if i == move.batch { batch.starts + [move.start] } else { batch.starts }
+    }
+  }
+
+  if not @allows(move) { fail IllegalMove {} }
+
+  step = @batches[move.batch].next_step() else panic("a batch with an opening has a next step")
+
+  // If the new booking overlapped another, both would have the slot where the later one starts.
+  prove every other in @batches {
+    every j in 0..other.starts.size {
+      shared = max(move.start, other.starts[j])
+      shared >= move.start + step.length or not occupies(other, step.task.station, shared)
+    }
+  }
+
+  @batches[move.batch].book(move.start)
+  @kitchen.reserve(step.task.station, move.start, step.length)
+  @due = @batches[move.batch].baker.other()
+}
+
+// The game after this move, or none if the move isn't allowed.
+pub fn Game.after(self, move: Move) -> Game? {
+  var next = self
+  next.play(move) catch _ { return none }
+  next
+}
+
+pub fn Game.moves(self) -> List<Move> {
+  baker = @turn() else return []
+  var moves = List<Move>()
+  for index, batch in @batches {
+    if batch.baker != baker { continue }
+    for start in batch.openings(@kitchen).list() { moves.push(Move { batch: index, start }) }
+  }
+
+  moves
+}
+
+// The loaves of the baker's batches that have all their steps booked.
+pub fn Game.loaves(self, baker: Baker) -> Int {
+  @batches.sum(batch => if batch.baker == baker and batch.is_booked() {
+    Int(batch.recipe.loaves)
+  } else {
+    0
+  })
+}
