@@ -21,7 +21,7 @@ test "dough can't be used too soon or too late" {
 
 test "ten minutes of pita ruin the rye, and win the morning" {
   game = played([:rye], [:pita], [(0, 0), (1, 1), (0, 4), (1, 6), (0, 7), (1, 11)])
-  expect (game.loaves(:blue), game.loaves(:red), game.turn()) == (7, 2, none)
+  expect (game.loaves(:blue), game.loaves(:red), game.turn()) == (6, 2, none)
 
   blocked = played([:pita], [:rye], [(0, 1), (1, 0), (0, 6), (1, 4), (0, 9)])
   expect (blocked.loaves(:blue), blocked.loaves(:red), blocked.turn()) == (2, 0, none)

@@ -51,10 +51,10 @@ table steps_for(bread: Bread) -> List<Step> {
   :bagel     => [work(:mix, 3, (2, 4)), work(:shape, 2, (1, 3)), bake(2)]
   :baguette  => [work(:mix, 2, (3, 6)), work(:shape, 2, (2, 3)), bake(2)]
   :brioche   => [work(:mix, 3, (3, 5)), work(:shape, 1, (2, 5)), bake(3)]
-  :ciabatta  => [work(:mix, 2, (2, 3)), work(:fold, 1, (2, 4)), work(:shape, 1, (1, 3)), bake(2)]
+  :ciabatta  => [work(:mix, 1, (2, 5)), work(:fold, 1, (1, 4)), work(:shape, 1, (1, 4)), bake(2)]
   :rye       => [work(:mix, 1, (3, 5)), work(:shape, 1, (2, 4)), bake(4)]
   :challah   => [work(:mix, 2, (3, 6)), work(:shape, 3, (2, 4)), bake(3)]
-  :croissant => [work(:mix, 1, (2, 4)), work(:fold, 2, (2, 4)), work(:shape, 2, (2, 4)), bake(2)]
+  :croissant => [work(:mix, 1, (2, 5)), work(:fold, 1, (2, 5)), work(:shape, 2, (2, 4)), bake(2)]
   :sourdough => [work(:mix, 2, (4, 7)), work(:shape, 2, (3, 6)), bake(4)]
 }
 
@@ -64,8 +64,8 @@ table loaves_of(bread: Bread) -> Size {
   :pretzel or :focaccia  => 3
   :soda or :bagel        => 4
   :baguette or :ciabatta => 5
-  :brioche or :croissant => 6
-  :rye or :challah       => 7
+  :brioche or :rye       => 6
+  :challah or :croissant => 7
   :sourdough             => 8
 }
 

@@ -1,0 +1,94 @@
+// How the page chooses a booking. It goes by everyone's windows: the narrower that a batch's are,
+// the likelier it is to be shut out. So it looks for bookings that keep its own windows wide and
+// squeeze the other baker's. It only proposes a move, which the game then checks.
+import random { Rng }
+import ./batch { Baker, Batch }
+import ./game { Game, Move }
+import ./kitchen { Kitchen }
+
+// `depth` is how many bookings a rival looks ahead, and `whim` is how far it may misjudge one, in
+// hundredths of a loaf.
+pub table Rival | label: Str | depth: Int | whim: Int {
+  apprentice    | "Pip"      | 1          | 260
+  baker         | "Odile"    | 2          | 40
+  master        | "Gaspard"  | 6          | 4
+}
+
+// Only the most promising moves are followed up.
+const first_moves_tried = 14
+const replies_tried = 4
+
+const unbeatable = 1_000_000
+
+// A guess, in percent, that a step will get booked, when its window has this many starts beyond
+// what a single ten-minute job could cover.
+table chance_of_step(spare_starts: Int) -> Int {
+  ..=0  => 70
+  1     => 78
+  2     => 83
+  3..=5 => 87
+  else  => 90
+}
+
+// What a batch is likely to bring in, in hundredths of a loaf.
+fn prospect(batch: Batch, kitchen: Kitchen) -> Int {
+  var worth: Int = batch.recipe.loaves * 100
+  for index in batch.starts.size..batch.recipe.steps.size {
+    starts = batch.window(kitchen, index).count()
+    if starts == 0 { return 0 }
+    worth = worth * chance_of_step(starts - batch.recipe.steps[index].length) / 100
+  }
+
+  worth
+}
+
+// How far ahead this baker seems to be.
+fn lead(game: Game, baker: Baker) -> Int {
+  game.batches.sum(batch => {
+    worth = prospect(batch, game.kitchen)
+    if batch.baker == baker { worth } else { -worth }
+  })
+}
+
+data Option { move: Move, next: Game, lead: Int }
+
+// The moves that look best at a glance to the baker whose turn it is.
+fn shortlist(game: Game, mover: Baker, count: Size) -> List<Option> {
+  var options = game.moves().filter_map(move => {
+    next = try game.after(move)
+    Option { move, lead: lead(next, mover), next }
+  })
+
+  options.sort_by(option => -option.lead)
+  options.truncate(count)
+  options
+}
+
+// The baker's lead after `depth` more bookings, by minimax. A line is dropped as soon as it's known
+// to end outside `floor` and `ceiling`, since one baker or the other would avoid it.
+fn look_ahead(game: Game, baker: Baker, depth: Int, floor: Int, ceiling: Int) -> Int {
+  mover = game.turn() else return lead(game, baker)
+  if depth == 0 { return lead(game, baker) }
+
+  var low = floor, high = ceiling
+  for option in shortlist(game, mover, if depth == 1 { 1 } else { replies_tried }) {
+    outcome = look_ahead(option.next, baker, depth - 1, low, high)
+    if mover == baker { low = max(low, outcome) } else { high = min(high, outcome) }
+    if low >= high { break }
+  }
+
+  if mover == baker { low } else { high }
+}
+
+// The rival's move for whoever has the turn. It's none once the game is over.
+pub fn Rival.choose(self, game: Game, edit rng: Rng) -> Move? {
+  baker = try game.turn()
+  var best: Move? = none, best_score = -unbeatable
+  for option in shortlist(game, baker, first_moves_tried) {
+    whim = rng.below(@whim)
+    score = whim + look_ahead(option.next, baker, @depth - 1, best_score - whim, unbeatable)
+    if score > best_score { (best, best_score) = (option.move, score) }
+  }
+
+  best
+}
