@@ -15,6 +15,11 @@ pub fn clock_time(slot: Int) -> Text {
   "{first_hour + minutes / 60}:{(minutes % 60).zero_pad(2)}"
 }
 
+// The slots from `start` up to `end`, which isn't one of them.
+pub data Stretch { start: Int, end: Int }
+
+pub fn Stretch.clock_times(self) -> Text { "{clock_time(@start)}–{clock_time(@end)}" }
+
 // A set of slots. It's kept as bits, since the rival goes through a great many as it looks ahead.
 pub type Slots { bits: u32 }
 
@@ -53,6 +58,20 @@ pub fn Slots.list(self) -> List<Slot> {
   }
 
   slots
+}
+
+// The set's unbroken stretches, in order.
+pub fn Slots.stretches(self) -> List<Stretch> {
+  var stretches = List<Stretch>()
+  for slot in @list() {
+    if @has(slot - 1) {
+      stretches[stretches.size - 1].end += 1
+    } else {
+      stretches.push(Stretch { start: slot, end: slot + 1 })
+    }
+  }
+
+  stretches
 }
 
 pub fn Slots.within(self, other: Slots) -> Slots {

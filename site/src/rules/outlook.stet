@@ -1,0 +1,118 @@
+// What the page says about a game: its bookings, how each batch stands, and what a move would do.
+import ./batch { Baker, Batch }
+import ./game { Game, Move }
+import ./plans
+import ./recipes { Bread, Task }
+import ./slots { Stretch }
+
+pub data Booking { batch: Size, baker: Baker, bread: Bread, task: Task, time: Stretch }
+
+// The bookings of the batch at this position, in the recipe's order.
+pub fn bookings_of(game: Game, position: Size) -> List<Booking> {
+  batch = game.batches[position]
+  List.filled_by(batch.starts.size, index => {
+    step = batch.recipe.steps[index]
+    time = Stretch { start: batch.starts[index], end: batch.starts[index] + step.length }
+    Booking {
+      batch: position,
+      baker: batch.baker,
+      bread: batch.recipe.bread,
+      task: step.task,
+      time,
+    }
+  })
+}
+
+pub fn bookings(game: Game) -> List<Booking> {
+  positions(game).flat_map(position => bookings_of(game, position))
+}
+
+fn positions(game: Game) -> List<Size> { List.filled_by(game.batches.size, position => position) }
+
+pub fn batches_of(game: Game, baker: Baker) -> List<Size> {
+  positions(game).filter(position => game.batches[position].baker == baker)
+}
+
+// The times that a step could still take up, from its first start to the end of its last.
+pub fn window_times(game: Game, position: Size, index: Int) -> List<Stretch> {
+  batch = game.batches[position]
+  if index < batch.starts.size { return [] }
+  batch.window(game.kitchen, index).after(0, batch.recipe.steps[index].length - 1).stretches()
+}
+
+// A batch is at risk if the other baker could spoil it with one booking.
+pub table Status | label: Str {
+  open           | "Open"
+  at_risk        | "At risk"
+  safe           | "Safe"
+  spoiled        | "Spoiled"
+}
+
+pub fn status(game: Game, position: Size) -> Status {
+  require position < game.batches.size
+  claim (result == :spoiled)
+    == not any plan: List<Int> { plans.fits(plan, game.batches[position], game.kitchen) }
+
+  batch = game.batches[position]
+  proof plans.spoiled_just_when_nothing_fits(batch, game.kitchen)
+  if batch.is_booked() { return :safe }
+  if batch.is_spoiled(game.kitchen) { return :spoiled }
+  if game.batches.any(other => threatens(game, other, batch)) { :at_risk } else { :open }
+}
+
+fn threatens(game: Game, attacker: Batch, victim: Batch) -> Bool {
+  if attacker.baker == victim.baker { return false }
+  step = attacker.next_step() else return false
+  attacker.openings(game.kitchen).list().any(start => {
+    var kitchen = copy game.kitchen
+    kitchen.reserve(step.task.station, start, step.length)
+    victim.is_spoiled(kitchen)
+  })
+}
+
+// A baker's loaves, by how their batches stand.
+pub data Tally { safe: Int, in_play: Int, spoiled: Int }
+
+pub fn tally(game: Game, baker: Baker) -> Tally {
+  var in_play = 0, spoiled = 0
+  for batch in game.batches {
+    if batch.baker != baker or batch.is_booked() { continue }
+    if batch.is_spoiled(game.kitchen) {
+      spoiled += batch.recipe.loaves
+    } else {
+      in_play += batch.recipe.loaves
+    }
+  }
+
+  Tally { safe: game.loaves(baker), in_play, spoiled }
+}
+
+// A move's booking, the batches that it spoils, and the other baker's whose windows it only
+// narrows.
+pub data Effect { booking: Booking, spoiled: List<Size>, squeezed: List<Size> }
+
+// It's none if the move isn't allowed.
+pub fn effect_of(game: Game, move: Move) -> Effect? {
+  next = try game.after(move)
+  booking = try bookings_of(next, move.batch).last()
+  var spoiled = List<Size>(), squeezed = List<Size>()
+  for position, batch in next.batches {
+    if game.batches[position].is_spoiled(game.kitchen) { continue }
+    if batch.is_spoiled(next.kitchen) {
+      spoiled.push(position)
+    } else if batch.baker != booking.baker and starts_left(next, batch) < starts_left(game, batch) {
+      squeezed.push(position)
+    }
+  }
+
+  Effect { booking, spoiled, squeezed }
+}
+
+fn starts_left(game: Game, batch: Batch) -> Int {
+  var count = 0
+  for index in batch.starts.size..batch.recipe.steps.size {
+    count += batch.window(game.kitchen, index).count()
+  }
+
+  count
+}
