@@ -1,0 +1,84 @@
+.equipment {
+  display: grid;
+  gap: 3px;
+  padding: 0.1rem 0 0.5rem;
+  border-block: 1px solid #d9c59a;
+  background: #f1e2bf;
+}
+
+h2 {
+  display: flex;
+  align-items: center;
+  justify-content: end;
+  flex-direction: row-reverse;
+  gap: 0.6rem;
+  margin: 0;
+  padding-right: 0.75rem;
+  color: var(--ink);
+  font-size: 1.2rem;
+}
+
+.station-icon {
+  display: grid;
+  place-items: center;
+  width: 1.6em;
+  height: 1.6em;
+  border-radius: 0.45em;
+  background: var(--station-pale);
+}
+
+.track { height: 2.5rem; background-color: var(--paper); box-shadow: 0 2px 0 var(--station-pale); }
+
+.block {
+  inset-block: 1px;
+  display: flex;
+  align-items: center;
+  justify-content: center;
+  gap: 0.2rem;
+  overflow: hidden;
+  border: 1px solid var(--paper);
+  border-radius: 7px;
+  background: var(--baker);
+  color: white;
+  font-size: 0.75rem;
+  font-weight: 600;
+  white-space: nowrap;
+  animation: drop-in 0.45s cubic-bezier(0.3, 1.5, 0.6, 1);
+  --loaf-width: 2rem;
+}
+
+@keyframes drop-in {
+  from { opacity: 0; transform: translateY(-1.2rem) scale(1.2); }
+}
+
+.opening { inset-block: 0; }
+
+.opening button {
+  display: block;
+  width: 100%;
+  min-width: 0;
+  height: 100%;
+  min-height: 0;
+  padding: 0;
+  border: 2px solid transparent;
+  border-radius: 8px;
+  background: color-mix(in srgb, var(--baker) 17%, transparent) padding-box;
+  color: var(--baker);
+  font-size: 1.1rem;
+  font-weight: 700;
+  text-align: center;
+  cursor: pointer;
+}
+
+.opening .doomed { background: none; color: #a08d73; font-weight: 400; }
+
+@media (max-width: 1100px) {
+  .block span { display: none; }
+}
+
+@media (max-width: 760px) {
+  h2 { flex-direction: row; justify-content: start; gap: 0.3rem; padding: 2px 0; font-size: 0.8rem; }
+  .track { height: 2.2rem; }
+  .block { border-radius: 4px; }
+  .opening button { border-width: 1px; border-radius: 4px; font-size: 0.8rem; }
+}

@@ -1,0 +1,67 @@
+.recipe { box-shadow: inset 5px 0 var(--baker); transition: background 0.15s; }
+.recipe + .recipe { border-top: 1px solid var(--rule); }
+.recipe:has(button:enabled:hover) { background: color-mix(in srgb, var(--baker-pale) 50%, transparent); }
+.recipe.in-hand:has(button:enabled) { background: var(--baker-pale); box-shadow: inset 10px 0 var(--baker); }
+
+/* The button lies over its whole row, so that a click on the windows picks the recipe too. */
+button {
+  position: absolute;
+  z-index: 1;
+  inset: 0;
+  width: 100%;
+  height: 100%;
+  border-radius: 0;
+  background: none;
+  outline-offset: -2px;
+}
+
+button:disabled { cursor: default; }
+
+.about {
+  display: grid;
+  grid-template: auto auto / auto 1fr;
+  align-items: center;
+  gap: 1px 0.5rem;
+  padding: 0.25rem 0.6rem 0.3rem 1rem;
+  line-height: 1.15;
+  white-space: nowrap;
+}
+
+.about :global(svg) { grid-row: span 2; }
+.title { display: flex; align-items: baseline; gap: 0.4rem; }
+.title strong { font-family: var(--font-heading); font-size: 1.02rem; }
+.yield { color: var(--baker); font-size: 0.75rem; font-weight: 700; }
+
+.standing {
+  align-self: center;
+  margin-left: auto;
+  padding: 1px 0.45rem;
+  border-radius: 1rem;
+  font-size: 0.68rem;
+  font-weight: 700;
+}
+
+.is-at_risk .standing { background: #ffd75e; color: #5c3b00; }
+.is-safe .standing { background: #d5ecc8; color: #27591a; }
+.is-spoiled .standing { background: var(--alarm); color: white; }
+.is-spoiled :is(strong, .yield) { color: var(--faint-ink); text-decoration: line-through; }
+.is-spoiled :is(.method, .booked), .is-spoiled :global(svg) { filter: grayscale(1); opacity: 0.5; }
+
+.method { display: flex; align-items: center; gap: 3px; font-size: 0.68rem; }
+.method b { padding: 0 4px; border-radius: 4px; background: var(--station-pale); }
+.method i { color: var(--faint-ink); font-style: normal; }
+
+.track { display: flex; flex-direction: column; justify-content: center; gap: 2px; padding-block: 3px; }
+.step { position: relative; flex: 0 1 9px; }
+.booked, .window { inset-block: 0; border-radius: 5px; }
+.booked { inset-block: -1px; border-radius: 3px; background: var(--station); }
+.window { background: var(--station-pale); transition: left 0.25s, width 0.25s; }
+
+@media (max-width: 760px) {
+  .recipe, .recipe.in-hand:has(button:enabled) { box-shadow: inset 4px 0 var(--baker); }
+  .about { display: flex; gap: 0.3rem; padding: 0.25rem 0 0.1rem; --loaf-width: 1.5rem; }
+  .title strong { font-size: 0.9rem; }
+  .about .method { margin-left: auto; gap: 2px; font-size: 0.62rem; }
+  .standing { position: absolute; z-index: 1; right: 0.6rem; top: 1.5rem; pointer-events: none; }
+  .track { height: 1.7rem; gap: 1px; }
+}

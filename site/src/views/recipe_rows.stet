@@ -1,0 +1,95 @@
+// A row for each of a baker's batches, with its recipe, its bookings and the windows that are left.
+import ../rules/batch { Baker }
+import ../rules/game { Game }
+import ../rules/outlook
+import ../rules/recipes { Recipe }
+import ../rules/slots { Stretch, slot_minutes }
+import ../state/aim
+import ../state/session
+import ./loaf { LoafIcon }
+import ./track { Bar }
+
+pub view RecipeRows(baker: Baker) {
+  <section class="recipes baker-{baker.name}" aria-label="The {baker.name} baker's recipes">
+    for position in outlook.batches_of(session.game, baker) { <RecipeRow position={position}/> }
+  </section>
+}
+
+view RecipeRow(position: Size) {
+  batch = session.game.batches.get(position) else return
+  recipe = batch.recipe
+  status = outlook.status(session.game, position)
+
+  <div
+    id="recipe-{recipe.bread.name}"
+    class="timeline-row recipe is-{status.name}"
+    class.in-hand={aim.batch == position}
+  >
+    <button
+      class="plain"
+      aria-label={recipe.bread.label}
+      aria-describedby="about-{position}"
+      aria-pressed={aim.batch == position}
+      disabled={not aim.can_pick(position)}
+      on.click={aim.pick(position)}
+    ></button>
+    <div class="about" id="about-{position}">
+      <LoafIcon bread={recipe.bread}/>
+      <div class="title">
+        <strong>{recipe.bread.label}</strong>
+        <span class="yield">"{recipe.loaves} loaves"</span>
+        if status != :open { <span class="standing">{status.label}</span> }
+      </div>
+      <Method recipe={recipe}/>
+    </div>
+    <div class="track">
+      for index in 0..recipe.steps.size {
+        <StepLine game={session.game} position={position} index={index}/>
+      }
+    </div>
+  </div>
+}
+
+// The minutes that each step takes, and between them the least and most that the dough may rise.
+pub view Method(recipe: Recipe) {
+  <div class="method">
+    for index, step in recipe.steps key index {
+      <b class="station-{step.task.station.name}">
+        <span class="sr-only">"{step.task.label} "</span>
+        "{step.length * slot_minutes}"
+      </b>
+      if index < recipe.steps.size - 1 {
+        <i>
+          <span class="sr-only">"Rise "</span>
+          "{step.min_rise * slot_minutes}–{step.max_rise * slot_minutes}"
+        </i>
+      }
+    }
+  </div>
+}
+
+// A step that's booked is a solid bar, and one that isn't is a pale bar over its window.
+view StepLine(game: Game, position: Size, index: Int) {
+  batch = game.batches.get(position) else return
+  step = batch.recipe.steps.get(index) else return
+
+  <div class="step station-{step.task.station.name}">
+    if batch.starts.get(index) is some(start) {
+      time = Stretch { start, end: start + step.length }
+      <Bar
+        time={time}
+        class="booked"
+        role="img"
+        aria-label="{step.task.label} at {time.clock_times()}"
+      />
+    }
+    for i, time in outlook.window_times(game, position, index) key i {
+      <Bar
+        time={time}
+        class="window"
+        role="img"
+        aria-label="{step.task.label} within {time.clock_times()}"
+      />
+    }
+  </div>
+}
