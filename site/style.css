@@ -49,6 +49,9 @@ h2 { font-family: var(--font-heading); }
 
 .masthead h1 { margin: 0; font-size: 1.6rem; letter-spacing: 0; white-space: nowrap; }
 .masthead em { color: #f6b85c; }
+.masthead > div { display: flex; }
+.masthead button { color: var(--cream); }
+.masthead button:enabled:hover { background: #ffffff1f; }
 
 .booking-sheet {
   display: flex;
@@ -79,6 +82,8 @@ h2 { font-family: var(--font-heading); }
   .timeline-row { grid-template-columns: minmax(0, 1fr); padding: 0 0.5rem; }
   .bakery { padding: 0.4rem 0.4rem 0.6rem; }
   .masthead h1 { font-size: 1.15rem; }
+  .masthead button { padding-inline: 0.55rem; }
+  .masthead button span { position: absolute; clip-path: inset(50%); width: 1px; overflow: hidden; }
 }
 
 @media (prefers-reduced-motion: reduce) {

@@ -1,13 +1,26 @@
+import icons { Icon }
+import ./state/session
 import ./views/equipment { Equipment }
 import ./views/recipe_rows { RecipeRows }
 
 view Page() {
   <main class="bakery light">
-    <header class="masthead"><h1>"Two Bakers, " <em>"One Oven"</em></h1></header>
+    <Masthead/>
     <div class="booking-sheet">
       <RecipeRows baker={:blue}/>
       <Equipment/>
       <RecipeRows baker={:red}/>
     </div>
   </main>
+}
+
+view Masthead() {
+  <header class="masthead">
+    <h1>"Two Bakers, " <em>"One Oven"</em></h1>
+    <div>
+      <button class="ghost" disabled={not session.can_undo} on.click={session.undo()}>
+        <Icon name={icons.undo_2}/><span>"Undo"</span>
+      </button>
+    </div>
+  </header>
 }

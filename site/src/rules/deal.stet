@@ -2,13 +2,16 @@
 import random { Rng }
 import ./recipes { Bread }
 
+pub const most_recipes = 5
+
 pub table Workload | label: Str     | recipes_each: Size {
   quiet            | "Quiet Monday" | 3
   busy             | "Busy Friday"  | 4
-  market           | "Market day"   | 5
+  market           | "Market day"   | most_recipes
 }
 
 pub data Deal { blue: List<Bread>, red: List<Bread> }
+  where 1 <= blue.size <= most_recipes and 1 <= red.size <= most_recipes
 
 fn loaves_in(breads: [Bread]) -> Int { breads.sum(bread => Int(bread.recipe().loaves)) }
 

@@ -5,7 +5,7 @@ import ./session
 
 var picked: Size? = none
 
-live moves = session.game.moves()
+live moves: List<Move> = if session.is_persons_turn { session.game.moves() } else { [] }
 
 pub fn can_pick(batch: Size) -> Bool { @moves.any(move => move.batch == batch) }
 

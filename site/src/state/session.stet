@@ -1,8 +1,45 @@
-// The game that's being played.
-import ../rules/game { Game, Move }
+// The round that's being played, which is kept in the browser, and the rival's part in it.
+import random
+import storage
+import ../rules/deal { Deal }
+import ../rules/game { Move }
+import ../rules/round { Round, read_round }
 
-pub var game = Game([:sourdough, :brioche, :pita], [:croissant, :rye, :pretzel])
+const first_round = Round {
+  rival: :apprentice,
+  deal: Deal { blue: [:sourdough, :brioche, :pita], red: [:croissant, :rye, :pretzel] },
+}
+
+// The rival needs far less, but a person needs time to see their own booking land.
+const thinking_time = 1100ms
+
+live saved = storage.slot("round", first_round, from_text: read_round)
+pub live round = @saved.value
+
+live replay = @round.replay() else panic("a round only takes moves that are allowed")
+pub live game = @replay.game
+pub live effects = @replay.effects
+pub live turn = @game.turn()
+pub live is_persons_turn = @turn is some(baker) and @round.is_person(baker)
+pub live can_undo = @round.undone() is not none
 
 pub fn book(move: Move) {
-  if @game.after(move) is some(next) { @game = next }
+  seen = copy @round
+  @saved.change(it => it.play(move, seen))
+}
+
+pub fn undo() {
+  if @round.undone() is some(earlier) { @saved.set(earlier) }
+}
+
+fn fresh_rng() -> random.Rng { random.new(Random.bytes(8).load_le64(0)) }
+
+task play_for_rival {
+  run while not @is_persons_turn
+  restart on @round
+
+  rival = @round.rival else return
+  await sleep(thinking_time)
+  var rng = fresh_rng()
+  if rival.choose(@game, edit rng) is some(move) { book(move) }
 }

@@ -1,0 +1,34 @@
+// Helpers for the page tests.
+import json
+import test_tabs { BrowserTab, open_tab }
+import ./rules/deal { Deal }
+import ./rules/game { Move }
+import ./rules/recipes { Bread }
+import ./rules/rival { Rival }
+import ./rules/round { Round }
+import ./rules/slots { Slot }
+
+// Opens the page on a saved round. Each move is a batch and a start.
+pub fn open_round(
+  blue: [Bread],
+  red: [Bread],
+  moves: [(Size, Slot)],
+  rival: Rival? = none,
+) -> BrowserTab {
+  round = Round {
+    rival,
+    deal: Deal { blue, red },
+    moves: moves.map(((batch, start)) => Move { batch, start }),
+  }
+
+  tab = open_tab("/")
+  tab.store(:local, "round", json.encode(round))
+  tab.reload()
+  tab
+}
+
+// It's blue's turn. The rye has to go into the oven from 4:10 to 4:30, for forty minutes, and the
+// pita can go in from 4:20 to 4:50.
+pub fn open_standoff(rival: Rival? = none) -> BrowserTab {
+  open_round([:pita], [:rye, :soda], [(0, 1), (1, 0), (0, 6), (1, 4)], rival: rival)
+}

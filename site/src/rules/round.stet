@@ -1,0 +1,47 @@
+// A round is all that's saved of a game: who plays, what they were dealt, and their moves so far.
+import json { Json }
+import ./batch { Baker }
+import ./deal { Deal }
+import ./game { Game, Move }
+import ./outlook { Effect }
+import ./rival { Rival }
+
+// The rival plays red. If there's none, two people share the screen.
+pub data Round { rival: Rival?, deal: Deal, first: Baker = :blue, moves: List<Move> = [] }
+pub Round is Json
+
+// `effects` has what each move did, in order.
+pub data Replay { game: Game, effects: List<Effect> }
+
+// It's none if one of the moves isn't allowed.
+pub fn Round.replay(self) -> Replay? {
+  var game = Game(@deal.blue, @deal.red, first: @first), effects = List<Effect>()
+  for move in @moves {
+    effects.push(try outlook.effect_of(game, move))
+    game.play(move) catch _ { return none }
+  }
+
+  Replay { game, effects }
+}
+
+// Saved text may have been changed by hand, so it only counts if it replays by the rules.
+pub fn read_round(text: Str) -> Round? {
+  round = try json.try_decode<Round>(text)
+  if round.replay() is none { return none }
+  round
+}
+
+// Makes a move that was chosen while looking at `seen`. It's dropped if the round has moved on
+// since then, as it may have in another tab, or if the rules don't allow it.
+pub fn Round.play(edit self, move: Move, seen: Round) {
+  if self == seen and @replay() is some(replay) and replay.game.allows(move) { @moves.push(move) }
+}
+
+pub fn Round.is_person(self, baker: Baker) -> Bool { baker == :blue or @rival is none }
+
+// The round as it was before the last move that a person made, or none if they've made none.
+pub fn Round.undone(self) -> Round? {
+  replay = try @replay()
+  last = try replay.effects.find_last_where(effect => @is_person(effect.booking.baker))
+  Round { ..self, moves: @moves[..last] }
+}

@@ -1,0 +1,49 @@
+import test_tabs { css, open_tab, wait }
+import ../pages { open_round }
+
+with test_tabs
+
+test "the rival answers, and nothing can be booked while it thinks" {
+  tab = open_tab("/")
+  tab.click("Start at 3:00")
+  expect tab.count(css(".opening")) == 0 and tab.is_disabled("Pita") and tab.is_disabled("Rye")
+  wait(10s)
+  expect tab.count(css(".block.baker-red")) == 1
+  expect tab.count(css(".opening")) == 4 and not tab.is_disabled("Pita")
+}
+
+test "the rival goes on alone once the person has nothing left" {
+  tab = open_round([:soda], [:rye], [(0, 22)], rival: :master)
+  wait(10s)
+  expect tab.count(css(".block.baker-red")) == 3
+}
+
+test "Undo takes back a booking along with the rival's answer" {
+  tab = open_tab("/")
+  expect tab.is_disabled("Undo")
+  tab.click("Start at 3:00")
+  wait(each(500ms, 5s))
+  tab.click("Undo")
+  wait(5s)
+  expect tab.count(css(".block")) == 0 and tab.is_disabled("Undo")
+}
+
+test "between two people, Undo takes back one booking" {
+  tab = open_round([:pita], [:rye], [(0, 1), (1, 0)])
+  tab.click("Undo")
+  expect tab.count(css(".block")) == 1 and not tab.is_disabled("Rye")
+}
+
+test "the game outlasts a reload, and the rival answers once though two tabs are open" {
+  tab = open_tab("/")
+  other = open_tab("/")
+  tab.click("Start at 3:00")
+  tab.reload()
+  wait(10s)
+  expect tab.count(css(".block")) == 2 and other.count(css(".block")) == 2
+}
+
+test "a saved round whose bookings overlap is set aside" {
+  tab = open_round([:bagel], [:rye], [(0, 0), (1, 1)])
+  expect tab.count(css(".block")) == 0 and tab.is_visible("Sourdough")
+}
