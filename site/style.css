@@ -62,6 +62,27 @@ h2 { font-family: var(--font-heading); }
   box-shadow: 0 10px 40px #0006;
 }
 
+/* Its height is fixed, or the timeline would move under the pointer as its words changed. */
+.prompt {
+  position: sticky;
+  z-index: 3;
+  top: 0;
+  display: flex;
+  align-items: center;
+  justify-content: space-between;
+  gap: 0.75rem;
+  height: 3.6rem;
+  padding: 0 0.75rem 0 1rem;
+  border-bottom: 1px solid #d9c59a;
+  background: white;
+  line-height: 1.25;
+}
+
+.prompt strong { color: var(--baker, var(--ink)); font-family: var(--font-heading); font-size: 1.2rem; }
+.prompt p { margin: 0; color: var(--faint-ink); font-size: 0.875rem; line-height: 1.2; }
+.prompt .spoils { color: var(--alarm); font-weight: 700; }
+.prompt .controls { display: flex; flex: none; align-items: center; gap: 0.35rem; }
+
 .timeline-row {
   position: relative;
   display: grid;
@@ -79,6 +100,22 @@ h2 { font-family: var(--font-heading); }
 }
 
 @media (max-width: 760px) {
+  .prompt {
+    order: 1;
+    top: auto;
+    bottom: 0;
+    flex-direction: column;
+    align-items: stretch;
+    gap: 0.3rem;
+    height: auto;
+    min-height: 7.2rem;
+    padding: 0.5rem 0.6rem;
+    box-shadow: 0 -2px 10px #0003;
+  }
+
+  .prompt strong { font-size: 0.95rem; }
+  .prompt p { font-size: 0.8rem; }
+  .prompt .primary { flex: 1; }
   .timeline-row { grid-template-columns: minmax(0, 1fr); padding: 0 0.5rem; }
   .bakery { padding: 0.4rem 0.4rem 0.6rem; }
   .masthead h1 { font-size: 1.15rem; }

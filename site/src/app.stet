@@ -1,12 +1,14 @@
 import icons { Icon }
 import ./state/session
 import ./views/equipment { Equipment }
+import ./views/prompt { Prompt }
 import ./views/recipe_rows { RecipeRows }
 
 view Page() {
   <main class="bakery light">
     <Masthead/>
     <div class="booking-sheet">
+      <Prompt/>
       <RecipeRows baker={:blue}/>
       <Equipment/>
       <RecipeRows baker={:red}/>

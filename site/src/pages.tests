@@ -1,6 +1,6 @@
 // Helpers for the page tests.
 import json
-import test_tabs { BrowserTab, open_tab }
+import test_tabs { BrowserTab, css, open_tab }
 import ./rules/deal { Deal }
 import ./rules/game { Move }
 import ./rules/recipes { Bread }
@@ -31,4 +31,11 @@ pub fn open_round(
 // pita can go in from 4:20 to 4:50.
 pub fn open_standoff(rival: Rival? = none) -> BrowserTab {
   open_round([:pita], [:rye, :soda], [(0, 1), (1, 0), (0, 6), (1, 4)], rival: rival)
+}
+
+pub fn prompt(tab: BrowserTab) -> List<Text> { tab.texts(css(".prompt strong, .prompt p")) }
+
+// What a screen reader calls the one drawing that matches.
+pub fn label_of(tab: BrowserTab, selector: Str) -> Text? {
+  tab.attribute(css(selector), "aria-label")
 }

@@ -47,6 +47,17 @@ h2 {
   --loaf-width: 2rem;
 }
 
+.latest { z-index: 1; box-shadow: 0 0 0 2px #f2a516, 0 0 12px #f2a516; }
+
+.trial {
+  z-index: 1;
+  border: 2px dashed var(--baker);
+  background: var(--baker-bright);
+  color: var(--ink);
+  animation: none;
+  pointer-events: none;
+}
+
 @keyframes drop-in {
   from { opacity: 0; transform: translateY(-1.2rem) scale(1.2); }
 }

@@ -2,7 +2,7 @@
 import icons { Icon }
 import ../rules/kitchen { Station }
 import ../rules/outlook { Booking }
-import ../rules/slots { Stretch, clock_time }
+import ../rules/slots { Slot, Stretch, clock_time }
 import ../state/aim
 import ../state/session
 import ./loaf { LoafIcon }
@@ -18,9 +18,14 @@ pub view Equipment() {
         <h2><StationIcon station={station}/>{station.label}</h2>
         <div class="track">
           for booking in @bookings key (booking.batch, booking.time.start) {
-            if booking.task.station == station { <Block booking={booking}/> }
+            if booking.task.station == station {
+              <Block booking={booking} class.latest={session.effects.last()?.booking == booking}/>
+            }
           }
           if aim.batch is some(position) { <Openings position={position} station={station}/> }
+          if aim.trial?.effect.booking is some(booking) and booking.task.station == station {
+            <Block booking={booking} class="trial"/>
+          }
         </div>
       </div>
     }
@@ -37,10 +42,16 @@ view StationIcon(station: Station) {
   </span>
 }
 
-view Block(booking: Booking) {
+view Block(booking: Booking, ...div) {
   label = "{booking.bread.label}: {booking.task.doing} {booking.time.clock_times()}"
 
-  <Bar time={booking.time} class="block baker-{booking.baker.name}" role="img" aria-label={label}>
+  <Bar
+    time={booking.time}
+    class="block baker-{booking.baker.name}"
+    role="img"
+    aria-label={label}
+    ...
+  >
     <LoafIcon bread={booking.bread}/>
     if booking.time.end - booking.time.start >= 3 { <span>{booking.bread.label}</span> }
   </Bar>
@@ -55,18 +66,36 @@ view Openings(position: Size, station: Station) {
   window = batch.window(session.game.kitchen, batch.starts.size)
 
   for start in aim.starts {
-    is_doomed = not window.has(start)
-    warning = if is_doomed { ", spoiling the batch" } else { "" }
     <Bar time={Stretch { start, end: start + 1 }} class="opening baker-{batch.baker.name}">
-      <button
-        id="start-{start}"
-        class="plain"
-        class.doomed={is_doomed}
-        aria-label="Start at {clock_time(start)}{warning}"
-        on.click={aim.book_at(start)}
-      >
-        if is_doomed { "×" } else { "+" }
-      </button>
+      <StartButton start={start} is_doomed={not window.has(start)}/>
     </Bar>
   }
+}
+
+// A mouse tries a start by pointing, and books it by clicking. A finger can't point, so its tap
+// only tries the start.
+view StartButton(start: Slot, is_doomed: Bool) {
+  var is_touched = false
+
+  fn press() {
+    aim.try_start(start)
+    if not @is_touched { aim.confirm() }
+    @is_touched = false
+  }
+
+  warning = if is_doomed { ", spoiling the batch" } else { "" }
+
+  <button
+    id="start-{start}"
+    class="plain"
+    class.doomed={is_doomed}
+    aria-label="Start at {clock_time(start)}{warning}"
+    on.pointerenter={if not event.touch { aim.try_start(start) }}
+    on.pointerleave={if not event.touch { aim.clear() }}
+    on.pointerdown={@is_touched = event.touch}
+    on.focus={aim.try_start(start)}
+    on.click={press()}
+  >
+    if is_doomed { "×" } else { "+" }
+  </button>
 }

@@ -53,9 +53,11 @@ button:disabled { cursor: default; }
 
 .track { display: flex; flex-direction: column; justify-content: center; gap: 2px; padding-block: 3px; }
 .step { position: relative; flex: 0 1 9px; }
-.booked, .window { inset-block: 0; border-radius: 5px; }
+.booked, .window, .lost { inset-block: 0; border-radius: 5px; }
 .booked { inset-block: -1px; border-radius: 3px; background: var(--station); }
 .window { background: var(--station-pale); transition: left 0.25s, width 0.25s; }
+.lost { background: repeating-linear-gradient(-55deg, var(--alarm) 0 1px, transparent 1px 5px); opacity: 0.6; }
+.in-hand .lost { background: var(--station-pale); opacity: 0.3; }
 
 @media (max-width: 760px) {
   .recipe, .recipe.in-hand:has(button:enabled) { box-shadow: inset 4px 0 var(--baker); }

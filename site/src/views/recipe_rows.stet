@@ -1,16 +1,19 @@
 // A row for each of a baker's batches, with its recipe, its bookings and the windows that are left.
 import ../rules/batch { Baker }
-import ../rules/game { Game }
 import ../rules/outlook
 import ../rules/recipes { Recipe }
 import ../rules/slots { Stretch, slot_minutes }
 import ../state/aim
 import ../state/session
+import ../words
 import ./loaf { LoafIcon }
 import ./track { Bar }
 
 pub view RecipeRows(baker: Baker) {
-  <section class="recipes baker-{baker.name}" aria-label="The {baker.name} baker's recipes">
+  <section
+    class="recipes baker-{baker.name}"
+    aria-label="{words.whose(session.round, baker)} recipes"
+  >
     for position in outlook.batches_of(session.game, baker) { <RecipeRow position={position}/> }
   </section>
 }
@@ -18,7 +21,7 @@ pub view RecipeRows(baker: Baker) {
 view RecipeRow(position: Size) {
   batch = session.game.batches.get(position) else return
   recipe = batch.recipe
-  status = outlook.status(session.game, position)
+  status = outlook.status(aim.shown_game, position)
 
   <div
     id="recipe-{recipe.bread.name}"
@@ -44,7 +47,7 @@ view RecipeRow(position: Size) {
     </div>
     <div class="track">
       for index in 0..recipe.steps.size {
-        <StepLine game={session.game} position={position} index={index}/>
+        <StepLine position={position} index={index}/>
       }
     </div>
   </div>
@@ -68,12 +71,18 @@ pub view Method(recipe: Recipe) {
   </div>
 }
 
-// A step that's booked is a solid bar, and one that isn't is a pale bar over its window.
-view StepLine(game: Game, position: Size, index: Int) {
+// A step that's booked is a solid bar, and one that isn't is a pale bar over its window. While a
+// booking is being tried, the windows as they stand are hatched underneath, so what it would cost
+// shows through.
+view StepLine(position: Size, index: Int) {
+  game = aim.shown_game
   batch = game.batches.get(position) else return
   step = batch.recipe.steps.get(index) else return
 
   <div class="step station-{step.task.station.name}">
+    for i, time in outlook.window_times(session.game, position, index) key i {
+      <Bar time={time} class="lost"/>
+    }
     if batch.starts.get(index) is some(start) {
       time = Stretch { start, end: start + step.length }
       <Bar

@@ -1,0 +1,78 @@
+// The sentences that the page says about a round.
+import ./rules/batch { Baker, Batch }
+import ./rules/game { Game }
+import ./rules/outlook { Booking, Effect }
+import ./rules/round { Round }
+import ./rules/slots { slot_minutes }
+
+pub fn name(round: Round, baker: Baker) -> Str {
+  match (round.rival, baker) {
+    (none, :blue) => "Blue"
+    (none, :red) => "Red"
+    (some(_), :blue) => "You"
+    (some(rival), :red) => rival.label
+  }
+}
+
+fn is_you(round: Round, baker: Baker) -> Bool { baker == :blue and round.rival is not none }
+
+pub fn whose(round: Round, baker: Baker) -> Text {
+  if is_you(round, baker) { "your" } else { "{name(round, baker)}’s" }
+}
+
+pub fn bread_of(batch: Batch) -> Text { batch.recipe.bread.label.lower_ascii() }
+
+fn listed(items: [Text]) -> Text {
+  if items.size <= 2 { return items.join(" and ") }
+  "{items[..items.size - 1].join(", ")} and {items[items.size - 1]}"
+}
+
+// Names batches as in "your pita and Pip's rye and pretzel".
+fn batch_names(round: Round, game: Game, positions: [Size]) -> Text {
+  batches = positions.map(position => game.batches[position])
+  listed(Baker.all.filter_map(baker => {
+    breads = batches.filter(batch => batch.baker == baker).map(bread_of)
+    if breads.is_empty() { return none }
+    "{whose(round, baker)} {listed(breads)}"
+  }))
+}
+
+fn losses(round: Round, game: Game, spoiled: [Size]) -> Text {
+  loaves = spoiled.sum(position => Int(game.batches[position].recipe.loaves))
+  "{batch_names(round, game, spoiled)} ({loaves} loaves)"
+}
+
+pub fn instruction(round: Round, batch: Batch) -> Text {
+  step = batch.next_step() else return ""
+  owner = if is_you(round, batch.baker) { "Your" } else { whose(round, batch.baker) }
+  minutes = step.length * slot_minutes
+  "{owner} turn. The {bread_of(batch)} needs the {step.task.station.name} for {minutes} minutes."
+}
+
+pub fn proposal(booking: Booking) -> Text {
+  "{booking.task.label} the {booking.bread.label.lower_ascii()} {booking.time.clock_times()}?"
+}
+
+// What a move would do, where `next` is the game after it.
+pub fn forecast(round: Round, next: Game, effect: Effect) -> Text {
+  baker = effect.booking.baker
+  at_risk = outlook.batches_of(next, baker).filter(own => outlook.status(next, own) == :at_risk)
+  harm = if not effect.spoiled.is_empty() {
+    "That spoils {losses(round, next, effect.spoiled)}."
+  } else if not effect.squeezed.is_empty() {
+    "That squeezes {batch_names(round, next, effect.squeezed)}."
+  } else {
+    "That isn’t in {whose(round, baker.other())} way."
+  }
+
+  if at_risk.is_empty() { return harm }
+  "{harm} It leaves {batch_names(round, next, at_risk)} at risk."
+}
+
+pub fn report(round: Round, game: Game, effect: Effect) -> Text {
+  booking = effect.booking
+  place = "the {booking.task.station.name} {booking.time.clock_times()}"
+  booked = "{name(round, booking.baker)} booked {place} for {booking.bread.label.lower_ascii()}"
+  if effect.spoiled.is_empty() { return "{booked}." }
+  "{booked}, which spoiled {losses(round, game, effect.spoiled)}."
+}
