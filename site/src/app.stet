@@ -1,4 +1,5 @@
 import icons { Icon }
+import ./scene/bakery { Bakery }
 import ./state/session
 import ./views/equipment { Equipment }
 import ./views/prompt { Prompt }
@@ -7,6 +8,7 @@ import ./views/recipe_rows { RecipeRows }
 view Page() {
   <main class="bakery light">
     <Masthead/>
+    <Bakery/>
     <div class="booking-sheet">
       <Prompt/>
       <RecipeRows baker={:blue}/>

@@ -2,7 +2,7 @@
 
 pub const slot_count = 24
 pub const slot_minutes = 10
-const first_hour = 3
+pub const first_hour = 3
 
 pub type Slot = Int where 0 <= it < slot_count
 
