@@ -35,7 +35,7 @@ pub table Bread | label: Str {
   sourdough     | "Sourdough"
 }
 
-pub data Recipe { bread: Bread, loaves: Size, steps: List<Step> }
+pub data Recipe { bread: Bread, loaves: Size, steps: List<Step> } where steps.size >= 1
 
 fn work(task: Task, length: Length, rise: (Wait, Wait)) -> Step {
   Step { task, length, min_rise: rise.0, max_rise: rise.1 }
