@@ -53,7 +53,11 @@ h2 { font-family: var(--font-heading); }
 .masthead button { color: var(--cream); }
 .masthead button:enabled:hover { background: #ffffff1f; }
 
+.scene { display: block; width: 100%; border-radius: 14px; }
+.scene.paused :is(.busy *, .is-busy *, .kneaded) { animation-play-state: paused; }
+
 .booking-sheet {
+  position: relative;
   display: flex;
   flex-direction: column;
   overflow: clip;

@@ -2,6 +2,9 @@ import icons { Icon }
 import ./scene/bakery { Bakery }
 import ./state/session
 import ./views/equipment { Equipment }
+import ./views/morning_bar { MorningBar }
+import ./views/track { Playhead }
+import ./state/playback
 import ./views/prompt { Prompt }
 import ./views/recipe_rows { RecipeRows }
 
@@ -10,7 +13,8 @@ view Page() {
     <Masthead/>
     <Bakery/>
     <div class="booking-sheet">
-      <Prompt/>
+      if session.turn is none { <MorningBar/> } else { <Prompt/> }
+      if playback.has_begun { <Playhead time={playback.time}/> }
       <RecipeRows baker={:blue}/>
       <Equipment/>
       <RecipeRows baker={:red}/>

@@ -39,3 +39,10 @@ pub fn prompt(tab: BrowserTab) -> List<Text> { tab.texts(css(".prompt strong, .p
 pub fn label_of(tab: BrowserTab, selector: Str) -> Text? {
   tab.attribute(css(selector), "aria-label")
 }
+
+// Nothing is left to book. Blue's pita is in the oven from 4:30 to 4:40, which has spoiled the rye,
+// and red's soda bread is there from 5:00 to 5:30.
+pub fn open_finished(rival: Rival? = none) -> BrowserTab {
+  moves: List<(Size, Slot)> = [(0, 1), (1, 0), (0, 6), (1, 4), (0, 9), (2, 8), (2, 12)]
+  open_round([:pita], [:rye, :soda], moves, rival: rival)
+}

@@ -1,23 +1,55 @@
-// The picture of the bakery.
+// The picture of the bakery, which stands still until the morning is played.
 import ../rules/batch { Baker }
+import ../rules/kitchen { Station }
+import ../rules/outlook
+import ../rules/slots { clock_time }
+import ../state/playback
 import ../state/session
 import ./figure { Figure, Mood }
-import ./machines { Bench, Mixer, MixerBowl, Oven, work_spot }
+import ./machines { Bench, Mixer, MixerBowl, Oven }
+import ./racks { Batches, Rack }
 import ./room { Room }
+import ./staging
+
+live bookings = outlook.bookings(session.game)
+
+live under_way = @bookings.filter(
+  booking => playback.has_begun and booking.time.start <= playback.slot < booking.time.end
+)
 
 pub view Bakery() {
-  <svg class="scene" viewBox="0 0 1000 280" role="img" aria-label="The bakery">
-    <Room time={0.0}/>
-    <Mixer is_busy={false}/>
-    <Oven is_busy={false}/>
+  <svg
+    class="scene"
+    class.paused={playback.has_begun and not playback.is_playing}
+    viewBox="0 0 1000 280"
+    role="img"
+    aria-label="The bakery at {clock_time(playback.slot)}"
+  >
+    <Room time={playback.time}/>
+    <Mixer is_busy={is_busy(:mixer)}/>
+    <Oven is_busy={is_busy(:oven)}/>
     for baker in Baker.all {
-      rival = if baker == :red { session.round.rival } else { none }
-      x = work_spot(:bench).x + if baker == :blue { -52.0 } else { 52.0 }
-      <Figure baker={baker} rival={rival} x={x} mood={mood_after_last_move(baker)}/>
+      <Rack baker={baker}/>
+      <Figure
+        baker={baker}
+        rival={if baker == :red { session.round.rival } else { none }}
+        x={staging.baker_x(baker, @bookings, playback.time)}
+        mood={mood_of(baker)}
+      />
     }
-    <Bench is_busy={false}/>
+    <Bench is_busy={is_busy(:bench)}/>
+    for baker in Baker.all { <Batches baker={baker}/> }
     <MixerBowl/>
   </svg>
+}
+
+fn is_busy(station: Station) -> Bool { @under_way.any(booking => booking.task.station == station) }
+
+fn mood_of(baker: Baker) -> Mood {
+  if not playback.has_begun { return mood_after_last_move(baker) }
+  if @under_way.any(booking => booking.baker == baker and booking.task != :bake) { return :busy }
+  if not playback.is_over { return :calm }
+  if session.game.loaves(baker) < session.game.loaves(baker.other()) { :glum } else { :glad }
 }
 
 fn mood_after_last_move(baker: Baker) -> Mood {

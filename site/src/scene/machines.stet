@@ -1,14 +1,5 @@
 // The mixer, the bench and the oven. Each is drawn about its own middle, and stands on the floor.
-import ../rules/kitchen { Station }
-
-pub data Point { x: F64, y: F64 }
-
-// Where dough sits while it's being worked on.
-pub table work_spot(station: Station) -> Point {
-  :mixer => Point { x: 278.0, y: 207.0 }
-  :bench => Point { x: 475.0, y: 208.0 }
-  :oven  => Point { x: 700.0, y: 200.0 }
-}
+import ./staging { work_spot }
 
 pub view Mixer(is_busy: Bool) {
   <g id="mixer" transform="translate({work_spot(:mixer).x} 258)" class.busy={is_busy}>

@@ -47,7 +47,7 @@ view Headline() {
   </strong>
 }
 
-view Detail() {
+pub view Detail() {
   live effect = if aim.trial is some(trial) { some(trial.effect) } else { session.effects.last() }
 
   <p class.spoils={@effect is some(effect) and not effect.spoiled.is_empty()}>

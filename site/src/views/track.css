@@ -10,3 +10,10 @@
 
 .hours span { padding-left: 4px; border-left: 1px solid #cdb98f; }
 .whole-hour { color: var(--ink); font-weight: 700; }
+
+.playhead { position: absolute; z-index: 2; inset: 0 0.75rem 0 var(--label-width); pointer-events: none; }
+.playhead div { position: absolute; inset: 0; border-left: 2px solid var(--ink); background: #fffaee80; }
+
+@media (max-width: 760px) {
+  .playhead { inset-inline: 0.5rem; }
+}

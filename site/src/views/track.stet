@@ -1,7 +1,7 @@
 // The pieces that every row of the timeline is made of.
 import ../rules/slots { Stretch, clock_time, slot_count }
 
-pub fn percent_of_morning(slots: F64) -> F64 { slots * 100.0 / F64(slot_count) }
+fn percent_of_morning(slots: F64) -> F64 { slots * 100.0 / F64(slot_count) }
 
 // A box that covers this stretch of its row.
 pub view Bar(time: Stretch, children: view() = view() {}, ...div) {
@@ -26,4 +26,9 @@ pub view Hours() {
       }
     </div>
   </div>
+}
+
+// A line down the whole timeline at this time, with a veil over what's still to come.
+pub view Playhead(time: F64) {
+  <div class="playhead"><div style.left="{percent_of_morning(time)}%"></div></div>
 }

@@ -1,0 +1,51 @@
+// The clock by which the morning is played out, once nothing is left to book.
+import ../rules/slots { slot_count }
+import ./session
+
+const ms_per_slot = 1000.0
+const opening_time = F64(slot_count)
+
+pub var has_begun = false
+pub var is_playing = false
+
+// This counts slots, and has a fraction so that things can move smoothly.
+pub var time = 0.0
+
+pub live slot: Int = @time.floor().to_int_clamped(0, slot_count)
+pub live is_over = @slot == slot_count
+
+pub fn play() {
+  if @is_over { @time = 0.0 }
+  @has_begun = true
+  @is_playing = true
+  Window.scroll("html", 0, 0)
+}
+
+pub fn pause() { @is_playing = false }
+
+pub fn go_to(wanted: Int) {
+  pause()
+  @time = F64(wanted)
+}
+
+task run_clock {
+  run while @is_playing
+
+  var last_frame = await Window.next_frame()
+  while @time < opening_time {
+    now = await Window.next_frame()
+
+    // A hidden tab gets no frames, and shouldn't miss the morning.
+    @time = min(@time + min(now - last_frame, 250.0) / ms_per_slot, opening_time)
+    last_frame = now
+  }
+
+  pause()
+}
+
+task rewind {
+  restart on session.round
+
+  go_to(0)
+  @has_begun = false
+}
