@@ -53,7 +53,10 @@ h2 { font-family: var(--font-heading); }
 .masthead button { color: var(--cream); }
 .masthead button:enabled:hover { background: #ffffff1f; }
 
-.scene { display: block; width: 100%; border-radius: 14px; }
+.stage { display: grid; gap: 0.6rem; }
+.stage.booking { grid-template-columns: 14rem minmax(0, 1fr) 14rem; }
+
+.scene { align-self: center; display: block; width: 100%; border-radius: 14px; }
 .scene.paused :is(.busy *, .is-busy *, .kneaded) { animation-play-state: paused; }
 
 .booking-sheet {
@@ -101,6 +104,11 @@ h2 { font-family: var(--font-heading); }
   background:
     linear-gradient(to right, #6b4a122b 1px, transparent 0) 0 0 / 25% 100%,
     linear-gradient(to right, #6b4a1217 1px, transparent 0) 0 0 / calc(100% / 24) 100%;
+}
+
+@media (max-width: 1000px) {
+  .stage.booking { grid-template-columns: 1fr 1fr; gap: 0.4rem; }
+  .booking .scene { grid-area: 1 / 1 / 2 / 3; }
 }
 
 @media (max-width: 760px) {

@@ -1,6 +1,7 @@
 import icons { Icon }
 import ./scene/bakery { Bakery }
 import ./state/session
+import ./views/baker_card { BakerCard }
 import ./views/equipment { Equipment }
 import ./views/morning_bar { MorningBar }
 import ./views/track { Playhead }
@@ -11,7 +12,11 @@ import ./views/recipe_rows { RecipeRows }
 view Page() {
   <main class="bakery light">
     <Masthead/>
-    <Bakery/>
+    <div class="stage" class.booking={not playback.has_begun}>
+      if not playback.has_begun { <BakerCard baker={:blue}/> }
+      <Bakery/>
+      if not playback.has_begun { <BakerCard baker={:red}/> }
+    </div>
     <div class="booking-sheet">
       if session.turn is none { <MorningBar/> } else { <Prompt/> }
       if playback.has_begun { <Playhead time={playback.time}/> }

@@ -56,7 +56,7 @@ pub fn proposal(booking: Booking) -> Text {
 // What a move would do, where `next` is the game after it.
 pub fn forecast(round: Round, next: Game, effect: Effect) -> Text {
   baker = effect.booking.baker
-  at_risk = outlook.batches_of(next, baker).filter(own => outlook.status(next, own) == :at_risk)
+  at_risk = outlook.at_risk(next, baker)
   harm = if not effect.spoiled.is_empty() {
     "That spoils {losses(round, next, effect.spoiled)}."
   } else if not effect.squeezed.is_empty() {
@@ -75,4 +75,21 @@ pub fn report(round: Round, game: Game, effect: Effect) -> Text {
   booked = "{name(round, booking.baker)} booked {place} for {booking.bread.label.lower_ascii()}"
   if effect.spoiled.is_empty() { return "{booked}." }
   "{booked}, which spoiled {losses(round, game, effect.spoiled)}."
+}
+
+pub fn advice(game: Game, baker: Baker) -> Text {
+  if outlook.tally(game, baker).in_play == 0 { return "You have nothing left to book." }
+  if outlook.at_risk(game, baker).first() is some(own) {
+    return "Watch your {bread_of(game.batches[own])}. One booking could spoil it."
+  }
+
+  if outlook.at_risk(game, baker.other()).first() is some(theirs) {
+    return "Their {bread_of(game.batches[theirs])} is at risk. One booking of yours could spoil it."
+  }
+
+  if game.batches.all(batch => batch.baker != baker or batch.starts.is_empty()) {
+    return "Book every step of a recipe to bake it. Most loaves by 7:00 wins."
+  }
+
+  "The pale bars show where each step still fits. Keep yours wide."
 }

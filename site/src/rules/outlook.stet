@@ -70,6 +70,10 @@ fn threatens(game: Game, attacker: Batch, victim: Batch) -> Bool {
   })
 }
 
+pub fn at_risk(game: Game, baker: Baker) -> List<Size> {
+  batches_of(game, baker).filter(position => status(game, position) == :at_risk)
+}
+
 // A baker's loaves, by how their batches stand.
 pub data Tally { safe: Int, in_play: Int, spoiled: Int }
 

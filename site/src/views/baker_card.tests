@@ -1,0 +1,28 @@
+import test_tabs { css, wait }
+import ../pages { open_round, open_standoff }
+import ../rules/slots
+
+with test_tabs
+
+test "the cards count each baker's loaves, and only once a booking is made" {
+  tab = open_standoff(rival: :baker)
+  tab.hover("Start at 4:30")
+  expect tab.texts(css(".baker-card dd")) == ["0", "2", "0", "0", "10", "0"]
+  expect tab.texts(css(".baker-card p")) == [
+    "Watch your pita. One booking could spoil it.",
+    "“Nice pita. Pity if something got in its way.”",
+  ]
+
+  tab.click("Start at 4:30")
+  expect tab.texts(css(".baker-card dd")) == ["2", "0", "0", "0", "4", "6"]
+  expect tab.texts(css(".baker-card p"))
+    == ["You have nothing left to book.", "“There goes my rye. I won’t forget this.”"]
+}
+
+test "a rival ruins a batch that's left at risk, and gloats" {
+  moves: List<(Size, slots.Slot)> = [(0, 0), (2, 1), (0, 4), (2, 6), (1, 15)]
+  tab = open_round([:rye, :soda], [:pita], moves, rival: :baker)
+  wait(5s)
+  expect tab.texts(css("#recipe-rye .standing")) == ["Spoiled"]
+  expect tab.texts(css(".remark")) == ["“Shame about the rye. The ducks will enjoy it.”"]
+}
