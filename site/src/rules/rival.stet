@@ -9,8 +9,8 @@ import ./kitchen { Kitchen }
 // `depth` is how many bookings a rival looks ahead, and `whim` is how far it may misjudge one, in
 // hundredths of a loaf.
 pub table Rival | label: Str | depth: Int | whim: Int {
-  apprentice    | "Pip"      | 1          | 260
-  baker         | "Odile"    | 2          | 40
+  apprentice    | "Pip"      | 1          | 150
+  baker         | "Odile"    | 3          | 40
   master        | "Gaspard"  | 6          | 4
 }
 
