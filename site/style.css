@@ -53,6 +53,9 @@ h2 { font-family: var(--font-heading); }
 .masthead button { color: var(--cream); }
 .masthead button:enabled:hover { background: #ffffff1f; }
 
+.wide-dialog { width: 42rem; max-width: calc(100vw - 1.5rem); background: var(--paper); color: var(--ink); }
+.wide-dialog h2 { font-size: 1.6rem; }
+
 .stage { display: grid; gap: 0.6rem; }
 .stage.booking { grid-template-columns: 14rem minmax(0, 1fr) 14rem; }
 

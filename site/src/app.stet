@@ -1,29 +1,26 @@
 import icons { Icon }
 import ./scene/bakery { Bakery }
+import ./state/playback
 import ./state/session
 import ./views/baker_card { BakerCard }
 import ./views/equipment { Equipment }
 import ./views/morning_bar { MorningBar }
-import ./views/track { Playhead }
-import ./state/playback
+import ./views/new_morning { NewMorning }
 import ./views/prompt { Prompt }
 import ./views/recipe_rows { RecipeRows }
+import ./views/track { Playhead }
+import ./views/verdict { Verdict }
+
+type Dialog = new_morning
+
+var dialog: Dialog? = none
 
 view Page() {
   <main class="bakery light">
     <Masthead/>
-    <div class="stage" class.booking={not playback.has_begun}>
-      if not playback.has_begun { <BakerCard baker={:blue}/> }
-      <Bakery/>
-      if not playback.has_begun { <BakerCard baker={:red}/> }
-    </div>
-    <div class="booking-sheet">
-      if session.turn is none { <MorningBar/> } else { <Prompt/> }
-      if playback.has_begun { <Playhead time={playback.time}/> }
-      <RecipeRows baker={:blue}/>
-      <Equipment/>
-      <RecipeRows baker={:red}/>
-    </div>
+    <Stage/>
+    <BookingSheet/>
+    if @dialog == :new_morning { <NewMorning on.close={@dialog = none}/> }
   </main>
 }
 
@@ -34,6 +31,29 @@ view Masthead() {
       <button class="ghost" disabled={not session.can_undo} on.click={session.undo()}>
         <Icon name={icons.undo_2}/><span>"Undo"</span>
       </button>
+      <button class="ghost" on.click={@dialog = :new_morning}>
+        <Icon name={icons.sunrise}/><span>"New morning"</span>
+      </button>
     </div>
   </header>
+}
+
+// The bakers' cards make way for the scene when the morning is played.
+view Stage() {
+  <div class="stage" class.booking={not playback.has_begun}>
+    if not playback.has_begun { <BakerCard baker={:blue}/> }
+    <Bakery/>
+    if not playback.has_begun { <BakerCard baker={:red}/> }
+    if playback.is_over { <Verdict on.new_morning={@dialog = :new_morning}/> }
+  </div>
+}
+
+view BookingSheet() {
+  <div class="booking-sheet">
+    if session.turn is none { <MorningBar/> } else { <Prompt/> }
+    <RecipeRows baker={:blue}/>
+    <Equipment/>
+    <RecipeRows baker={:red}/>
+    if playback.has_begun { <Playhead time={playback.time}/> }
+  </div>
 }

@@ -93,3 +93,21 @@ pub fn advice(game: Game, baker: Baker) -> Text {
 
   "The pale bars show where each step still fits. Keep yours wide."
 }
+
+// Which booking spoiled this batch. It's none if the batch isn't spoiled.
+pub fn epitaph(round: Round, effects: [Effect], position: Size) -> Text? {
+  booking = (try effects.first_where(effect => effect.spoiled.has(position))).booking
+  if booking.batch == position { return "Given up" }
+
+  culprit = "{whose(round, booking.baker)} {booking.bread.label.lower_ascii()}"
+  "Shut out by {culprit} {booking.task.doing} {booking.time.clock_times()}"
+}
+
+pub fn verdict(round: Round, game: Game) -> Text {
+  (blue, red) = (game.loaves(:blue), game.loaves(:red))
+  if blue == red { return "It’s a tie, at {blue} loaves each." }
+
+  winner: Baker = if blue > red { :blue } else { :red }
+  wins = if is_you(round, winner) { "win" } else { "wins" }
+  "{name(round, winner)} {wins}, {max(blue, red)} loaves to {min(blue, red)}."
+}

@@ -45,3 +45,8 @@ pub fn Round.undone(self) -> Round? {
   last = try replay.effects.find_last_where(effect => @is_person(effect.booking.baker))
   Round { ..self, moves: @moves[..last] }
 }
+
+// The same morning from the other side: each baker gets the other's list, and the other goes first.
+pub fn Round.swapped(self) -> Round {
+  Round { rival: @rival, deal: Deal { blue: @deal.red, red: @deal.blue }, first: @first.other() }
+}

@@ -1,8 +1,9 @@
 // The round that's being played, which is kept in the browser, and the rival's part in it.
 import random
 import storage
-import ../rules/deal { Deal }
+import ../rules/deal { Deal, Workload, deal }
 import ../rules/game { Move }
+import ../rules/rival { Rival }
 import ../rules/round { Round, read_round }
 
 const first_round = Round {
@@ -31,6 +32,13 @@ pub fn book(move: Move) {
 pub fn undo() {
   if @round.undone() is some(earlier) { @saved.set(earlier) }
 }
+
+pub fn start(rival: Rival?, workload: Workload) {
+  var rng = fresh_rng()
+  @saved.set(Round { rival, deal: deal(workload, edit rng) })
+}
+
+pub fn swap_lists() { @saved.set(@round.swapped()) }
 
 fn fresh_rng() -> random.Rng { random.new(Random.bytes(8).load_le64(0)) }
 

@@ -58,6 +58,17 @@ button:disabled { cursor: default; }
 .window { background: var(--station-pale); transition: left 0.25s, width 0.25s; }
 .lost { background: repeating-linear-gradient(-55deg, var(--alarm) 0 1px, transparent 1px 5px); opacity: 0.6; }
 .in-hand .lost { background: var(--station-pale); opacity: 0.3; }
+.rise { top: -2px; bottom: 3px; border: dotted #a08d73; border-width: 0 0 2px 2px; border-bottom-left-radius: 8px; }
+
+.epitaph {
+  position: absolute;
+  z-index: 1;
+  right: 0.4rem;
+  bottom: 1px;
+  margin: 0;
+  color: var(--alarm);
+  font: italic 0.85rem/1 var(--font-heading);
+}
 
 @media (max-width: 760px) {
   .recipe, .recipe.in-hand:has(button:enabled) { box-shadow: inset 4px 0 var(--baker); }
@@ -66,4 +77,5 @@ button:disabled { cursor: default; }
   .about .method { margin-left: auto; gap: 2px; font-size: 0.62rem; }
   .standing { position: absolute; z-index: 1; right: 0.6rem; top: 1.5rem; pointer-events: none; }
   .track { height: 1.7rem; gap: 1px; }
+  .epitaph { right: auto; left: 0.2rem; font-size: 0.72rem; }
 }

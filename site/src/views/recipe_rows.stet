@@ -46,6 +46,9 @@ view RecipeRow(position: Size) {
       <Method recipe={recipe}/>
     </div>
     <div class="track">
+      if words.epitaph(session.round, session.effects, position) is some(epitaph) {
+        <p class="epitaph">{epitaph}</p>
+      }
       for index in 0..recipe.steps.size {
         <StepLine position={position} index={index}/>
       }
@@ -84,6 +87,10 @@ view StepLine(position: Size, index: Int) {
       <Bar time={time} class="lost"/>
     }
     if batch.starts.get(index) is some(start) {
+      if index > 0 {
+        risen_from = batch.starts[index - 1] + batch.recipe.steps[index - 1].length
+        <Bar time={Stretch { start: risen_from, end: start }} class="rise"/>
+      }
       time = Stretch { start, end: start + step.length }
       <Bar
         time={time}

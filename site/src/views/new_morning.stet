@@ -1,0 +1,80 @@
+// The dialog that deals a new morning.
+import widgets/dialog
+import ../rules/deal { Workload }
+import ../rules/rival { Rival }
+import ../scene/figure { Figure }
+import ../state/session
+
+table reputation(rival: Rival) -> Str {
+  :apprentice => "The apprentice. Eager, and a little careless."
+  :baker      => "The head baker. Sees your answer coming."
+  :master     => "The master. Plans six bookings ahead."
+}
+
+pub view NewMorning(on.close) {
+  var rival = session.round.rival
+  var workload = Workload.all.first_where(it => it.recipes_each == session.round.deal.blue.size)
+    else Workload.quiet
+
+  fn start() {
+    session.start(@rival, @workload)
+    on.close()
+  }
+
+  <dialog.Dialog class="wide-dialog" aria-label="A new morning" on.close={on.close()}>
+    <form on.submit={start()}>
+      <h2>"A new morning"</h2>
+      <fieldset>
+        <legend>"Who shares the kitchen?"</legend>
+        <div class="choices">
+          for rival in Rival.all { <RivalChoice rival={rival} chosen={edit @rival}/> }
+          <RivalChoice rival={none} chosen={edit @rival}/>
+        </div>
+      </fieldset>
+      <fieldset>
+        <legend>"How long are the lists?"</legend>
+        <div class="choices">
+          for workload in Workload.all {
+            <label class="choice">
+              <input
+                type="radio"
+                name="workload"
+                aria-label={workload.label}
+                checked={@workload == workload}
+                on.change={@workload = workload}
+              />
+              <strong>{workload.label}</strong>
+              <small>"{workload.recipes_each} recipes each"</small>
+            </label>
+          }
+        </div>
+      </fieldset>
+      <footer>
+        <button type="button" on.click={on.close()}>"Cancel"</button>
+        <button class="primary">"Deal the recipes"</button>
+        if session.can_undo and session.turn is not none {
+          <small>"This ends the game you’re in."</small>
+        }
+      </footer>
+    </form>
+  </dialog.Dialog>
+}
+
+view RivalChoice(rival: Rival?, edit chosen: Rival?) {
+  name = rival?.label else "A friend"
+
+  <label class="choice">
+    <input
+      type="radio"
+      name="rival"
+      aria-label={name}
+      checked={@chosen == rival}
+      on.change={@chosen = rival}
+    />
+    <svg viewBox="-42 106 84 84" aria-hidden="true">
+      <Figure baker={:red} rival={rival} x={0.0} mood={:calm}/>
+    </svg>
+    <strong>{name}</strong>
+    <small>{rival.map(it => reputation(it)) else "Take turns on this screen."}</small>
+  </label>
+}
