@@ -1,9 +1,12 @@
 import icons { Icon }
+import ./commands
 import ./scene/bakery { Bakery }
+import ./state/aim
 import ./state/playback
 import ./state/session
 import ./views/baker_card { BakerCard }
 import ./views/equipment { Equipment }
+import ./views/help { Help }
 import ./views/morning_bar { MorningBar }
 import ./views/new_morning { NewMorning }
 import ./views/prompt { Prompt }
@@ -11,16 +14,17 @@ import ./views/recipe_rows { RecipeRows }
 import ./views/track { Playhead }
 import ./views/verdict { Verdict }
 
-type Dialog = new_morning
+type Dialog = new_morning | help
 
 var dialog: Dialog? = none
 
 view Page() {
-  <main class="bakery light">
+  <main class="bakery light" on.keydown={commands.press(event)}>
     <Masthead/>
     <Stage/>
     <BookingSheet/>
     if @dialog == :new_morning { <NewMorning on.close={@dialog = none}/> }
+    if @dialog == :help { <Help on.close={@dialog = none}/> }
   </main>
 }
 
@@ -28,6 +32,12 @@ view Masthead() {
   <header class="masthead">
     <h1>"Two Bakers, " <em>"One Oven"</em></h1>
     <div>
+      <button class="ghost" on.click={@dialog = :help}>
+        <Icon name={icons.book_open}/><span>"How to play"</span>
+      </button>
+      <button class="ghost" disabled={not session.is_persons_turn} on.click={aim.take_hint()}>
+        <Icon name={icons.lightbulb}/><span>"Hint"</span>
+      </button>
       <button class="ghost" disabled={not session.can_undo} on.click={session.undo()}>
         <Icon name={icons.undo_2}/><span>"Undo"</span>
       </button>

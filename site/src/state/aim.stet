@@ -49,6 +49,18 @@ pub fn pick(position: Size) {
   clear()
 }
 
+pub fn pick_next() {
+  current = @batch else return
+  pick((@moves.first_where(move => move.batch > current) else @moves[0]).batch)
+}
+
+// Tries the booking that the best of the rivals would make.
+pub fn take_hint() {
+  move = session.choice_of(:master) else return
+  pick(move.batch)
+  try_start(move.start)
+}
+
 pub fn try_start(start: Slot) {
   position = @batch else return
   @tried = Move { batch: position, start }

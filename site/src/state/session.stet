@@ -42,12 +42,16 @@ pub fn swap_lists() { @saved.set(@round.swapped()) }
 
 fn fresh_rng() -> random.Rng { random.new(Random.bytes(8).load_le64(0)) }
 
+pub fn choice_of(rival: Rival) -> Move? {
+  var rng = fresh_rng()
+  rival.choose(@game, edit rng)
+}
+
 task play_for_rival {
   run while not @is_persons_turn
   restart on @round
 
   rival = @round.rival else return
   await sleep(thinking_time)
-  var rng = fresh_rng()
-  if rival.choose(@game, edit rng) is some(move) { book(move) }
+  if choice_of(rival) is some(move) { book(move) }
 }

@@ -22,7 +22,9 @@ pub view Equipment() {
               <Block booking={booking} class.latest={session.effects.last()?.booking == booking}/>
             }
           }
-          if aim.batch is some(position) { <Openings position={position} station={station}/> }
+          if aim.batch is some(position) {
+            <Openings key={position} position={position} station={station}/>
+          }
           if aim.trial?.effect.booking is some(booking) and booking.task.station == station {
             <Block booking={booking} class="trial"/>
           }
@@ -83,6 +85,12 @@ view StartButton(start: Slot, is_doomed: Bool) {
     @is_touched = false
   }
 
+  // The pointer may be trying another start than the one with the focus. Enter books what's shown.
+  fn book_shown(key: KeyEvent) {
+    key.prevent_default()
+    if aim.trial is none { aim.try_start(start) } else { aim.confirm() }
+  }
+
   warning = if is_doomed { ", spoiling the batch" } else { "" }
 
   <button
@@ -94,6 +102,7 @@ view StartButton(start: Slot, is_doomed: Bool) {
     on.pointerleave={if not event.touch { aim.clear() }}
     on.pointerdown={@is_touched = event.touch}
     on.focus={aim.try_start(start)}
+    on.keydown.enter={book_shown(event)}
     on.click={press()}
   >
     if is_doomed { "×" } else { "+" }

@@ -1,0 +1,42 @@
+import test_tabs { css, open_tab }
+import ./pages { label_of, open_standoff, prompt }
+
+with test_tabs
+
+test "a booking can be made and undone with the keys alone" {
+  tab = open_tab("/")
+  for key in ["n", "n", "n", "n", "right", "right", "right", "left", "enter"] { tab.press(key) }
+  expect label_of(tab, ".block:not(.trial)") == "Brioche: mixing 3:10–3:40"
+  tab.press("u")
+  expect tab.count(css(".block")) == 0
+}
+
+test "a hint tries a good booking, and leaves it to be made" {
+  tab = open_standoff(rival: :baker)
+  tab.click("Hint")
+  expect prompt(tab)[1] == "That spoils Odile’s rye (6 loaves)."
+  expect tab.count(css(".block:not(.trial)")) == 4
+  tab.click("Book it")
+  expect tab.count(css(".block:not(.trial)")) == 5 and tab.is_disabled("Hint")
+}
+
+test "the help's example matches its words, and the keys do nothing behind it" {
+  tab = open_standoff()
+  tab.click("How to play")
+  expect tab.texts(css("dialog .method > *"))
+    == ["Mix 10", "Rise 30–50", "Shape 10", "Rise 20–40", "Bake 40"]
+  tab.press("u")
+  tab.press("escape")
+  expect tab.count(css("dialog")) == 0 and tab.count(css(".block")) == 4
+}
+
+test "Enter never books anything but the start that's shown" {
+  tab = open_tab("/")
+  for key in ["right", "n", "enter"] { tab.press(key) }
+  expect tab.count(css(".block")) == 0
+
+  tab.press("right")
+  tab.hover("Start at 4:00")
+  tab.press("enter")
+  expect label_of(tab, ".block:not(.trial)") == "Brioche: mixing 4:00–4:30"
+}

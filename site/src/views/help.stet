@@ -1,0 +1,44 @@
+// The dialog that explains the game.
+import widgets/dialog
+import widgets/shortcuts
+import ../commands
+import ../rules/recipes { Bread }
+import ./loaf { LoafIcon }
+import ./recipe_rows { Method }
+
+pub view Help(on.close) {
+  <dialog.Dialog class="wide-dialog" aria-label="The rules" on.close={on.close()}>
+    <h2 tabindex="-1" autofocus>"How to play"</h2>
+    <p>
+      "You and your rival share one mixer, one bench and one oven. Take turns to book the next "
+      "step of any one of your recipes. Whoever has baked more loaves by 7:00 wins."
+    </p>
+
+    <h3>"Read a recipe"</h3>
+    <div class="example"><LoafIcon bread={:rye}/><Method recipe={Bread.rye.recipe()}/></div>
+    <p>
+      "Rye takes 10 minutes in the " <b class="station-mixer">"mixer"</b>
+      ", rises for 30 to 50, takes 10 on the " <b class="station-bench">"bench"</b>
+      ", rises for 20 to 40, and spends 40 in the " <b class="station-oven">"oven"</b>
+      ". The pale bars beside a recipe are its windows: the times where each step still fits."
+    </p>
+
+    <h3>"Get in the way"</h3>
+    <p>
+      "A booking can shrink anyone’s windows. When there’s no way left to fit a batch’s steps, it "
+      "spoils, though its bookings stay. A batch is " <em>"at risk"</em>
+      " if the other baker could spoil it with one booking, and " <em>"safe"</em>
+      " once its bake is booked."
+    </p>
+
+    <h3>"Try before you book"</h3>
+    <p>
+      "Point at a + to see what starting there would do, and click it to book. With a finger, "
+      "tap it and then Book it. With the keys, use the arrows and then Enter. A start marked × "
+      "spoils your own batch, which may be worth it to ruin a bigger one."
+    </p>
+
+    <shortcuts.Sheet class="wide-only" commands={commands.all()}/>
+    <footer><button class="primary" on.click={on.close()}>"To the kitchen"</button></footer>
+  </dialog.Dialog>
+}
