@@ -1,4 +1,5 @@
 import test_tabs { css, open_tab }
+import ./pages
 
 with test_tabs
 
@@ -20,4 +21,11 @@ test "a booking is drawn on its equipment, and narrows its recipe's windows" {
   expect tab.attribute(block, "aria-label") == "Brioche: mixing 3:30–4:00"
   expect tab.attribute(block, "style") == "left: 12.5%; width: 12.5%;"
   expect tab.attribute(oven_window, "aria-label") == "Bake within 5:00–6:20"
+}
+
+test "the longest recipes fit a small phone" {
+  tab = pages.open_round([:croissant, :soda], [:ciabatta, :sourdough], [])
+  tab.resize(360, 740)
+  expect not tab.overflows_horizontally(css("html"))
+  expect not tab.overflows_horizontally(css("#recipe-croissant"))
 }

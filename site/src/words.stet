@@ -100,7 +100,7 @@ pub fn epitaph(round: Round, effects: [Effect], position: Size) -> Text? {
   if booking.batch == position { return "Given up" }
 
   culprit = "{whose(round, booking.baker)} {booking.bread.label.lower_ascii()}"
-  "Shut out by {culprit} {booking.task.doing} {booking.time.clock_times()}"
+  "Shut out by {culprit} ({booking.task.station.name}, {booking.time.clock_times()})"
 }
 
 pub fn verdict(round: Round, game: Game) -> Text {

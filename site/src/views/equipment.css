@@ -83,7 +83,7 @@ h2 {
 
 .opening .doomed { background: none; color: #a08d73; font-weight: 400; }
 
-@media (max-width: 1100px) {
+@media (max-width: 1200px) {
   .block span { display: none; }
 }
 

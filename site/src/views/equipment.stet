@@ -4,12 +4,14 @@ import ../rules/kitchen { Station }
 import ../rules/outlook { Booking }
 import ../rules/slots { Slot, Stretch, clock_time }
 import ../state/aim
+import ../state/playback
 import ../state/session
 import ./loaf { LoafIcon }
 import ./track { Bar, Hours }
 
 pub view Equipment() {
   live bookings = outlook.bookings(session.game)
+  live latest = if playback.has_begun { none } else { session.effects.last()?.booking }
 
   <section class="equipment" aria-label="The shared equipment">
     <Hours/>
@@ -19,7 +21,7 @@ pub view Equipment() {
         <div class="track">
           for booking in @bookings key (booking.batch, booking.time.start) {
             if booking.task.station == station {
-              <Block booking={booking} class.latest={session.effects.last()?.booking == booking}/>
+              <Block booking={booking} class.latest={@latest == booking}/>
             }
           }
           if aim.batch is some(position) {

@@ -49,12 +49,12 @@ pub view NewMorning(on.close) {
           }
         </div>
       </fieldset>
+      if session.can_undo and session.turn is not none {
+        <small>"This ends the game you’re in."</small>
+      }
       <footer>
         <button type="button" on.click={on.close()}>"Cancel"</button>
         <button class="primary">"Deal the recipes"</button>
-        if session.can_undo and session.turn is not none {
-          <small>"This ends the game you’re in."</small>
-        }
       </footer>
     </form>
   </dialog.Dialog>

@@ -75,7 +75,8 @@ button:disabled { cursor: default; }
   .about { display: flex; gap: 0.3rem; padding: 0.25rem 0 0.1rem; --loaf-width: 1.5rem; }
   .title strong { font-size: 0.9rem; }
   .about .method { margin-left: auto; gap: 2px; font-size: 0.62rem; }
-  .standing { position: absolute; z-index: 1; right: 0.6rem; top: 1.5rem; pointer-events: none; }
+  .standing { position: absolute; z-index: 1; left: 0.5rem; bottom: 1px; padding: 0 0.3rem; font-size: 0.62rem; }
   .track { height: 1.7rem; gap: 1px; }
-  .epitaph { right: auto; left: 0.2rem; font-size: 0.72rem; }
+  .track:has(.epitaph) { height: 2.2rem; padding-bottom: 0.7rem; }
+  .epitaph { font-size: 0.72rem; }
 }

@@ -24,7 +24,7 @@ test "the verdict names whoever baked more" {
 
 test "a spoiled batch says which booking shut it out" {
   tab = open_finished(rival: :baker)
-  expect tab.texts(css(".epitaph")) == ["Shut out by your pita baking 4:30–4:40"]
+  expect tab.texts(css(".epitaph")) == ["Shut out by your pita (oven, 4:30–4:40)"]
 }
 
 test "swapping lists starts the same morning from the other side" {
