@@ -1,4 +1,4 @@
-import test_tabs { css, open_tab }
+import test_tabs { css, open_tab, wait }
 import ./pages
 
 with test_tabs
@@ -28,4 +28,34 @@ test "the longest recipes fit a small phone" {
   tab.resize(360, 740)
   expect not tab.overflows_horizontally(css("html"))
   expect not tab.overflows_horizontally(css("#recipe-croissant"))
+}
+
+test "a whole market day ends with the racks holding the loaves of the safe batches" {
+  set_time_limit(120s)
+  tab = open_tab("/")
+  for button in ["New morning", "Gaspard", "Market day", "Deal the recipes"] { tab.click(button) }
+  while not tab.is_visible("Run the morning") {
+    if not tab.is_disabled("Hint") {
+      tab.click("Hint")
+      tab.click("Book it")
+    }
+
+    wait(2s)
+  }
+
+  expect tab.count(css(".is-safe, .is-spoiled")) == 10
+  tab.click("Run the morning")
+  wait(3s)
+  tab.click("Skip")
+  for side in ["blue", "red"] {
+    yields = tab.texts(css(".baker-{side} .is-safe .yield"))
+    total = yields.sum(text => text.cut(' ').0.to_int() else panic("no number in {text}"))
+    expect tab.texts(css(".baker-{side} .count")) == ["{total}"]
+    expect tab.count(css(".scene .baker-{side} .loaf")) == total
+  }
+}
+
+test "clicking at random never breaks the page" {
+  set_time_limit(120s)
+  open_tab("/").run_random_steps(150)
 }
