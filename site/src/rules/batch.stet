@@ -36,11 +36,14 @@ pub fn Batch.is_booked(self) -> Bool { @starts.size == @recipe.steps.size }
 
 pub fn Batch.next_step(self) -> Step? { @recipe.steps.get(@starts.size) }
 
+// Whether the dough has risen enough at this time, and not too much.
+pub spec fn Batch.is_ready_at(self, start: Int) -> Bool {
+  last = @starts.last() else return true
+  may_follow(@recipe.steps[@starts.size - 1], last, start)
+}
+
 pub fn Batch.book(edit self, start: Slot) {
-  proved require not @is_booked()
-  proved require if @starts.last() is some(last) {
-    may_follow(@recipe.steps[@starts.size - 1], last, start)
-  }
+  proved require not @is_booked() and @is_ready_at(start)
 
   @starts.push(start)
 }

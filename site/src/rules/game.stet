@@ -1,7 +1,7 @@
 // A game is the two bakers' batches and the kitchen that they share.
-import ./batch { Baker, Batch }
+import ./batch { Baker, Batch, has_room }
 import ./kitchen { Kitchen, Station }
-import ./recipes { Bread }
+import ./recipes { Bread, Step }
 import ./slots { Slot, slot_count }
 
 // Books the next step of the batch at this position.
@@ -43,14 +43,32 @@ spec fn end_of(batch: Batch, index: Int) -> Int {
 spec fn are_apart(one: Batch, i: Int, other: Batch, j: Int) -> Bool {
   require 0 <= i < one.starts.size and 0 <= j < other.starts.size
 
-  one.recipe.steps[i].task.station != other.recipe.steps[j].task.station
-    or end_of(one, i) <= other.starts[j]
-    or end_of(other, j) <= one.starts[i]
+  is_clear_of(one.recipe.steps[i], one.starts[i], other, j)
+}
+
+// Whether a step that began at `start` would keep off this booking of the batch.
+spec fn is_clear_of(step: Step, start: Int, batch: Batch, index: Int) -> Bool {
+  require 0 <= index < batch.starts.size
+
+  step.task.station != batch.recipe.steps[index].task.station
+    or start + step.length <= batch.starts[index]
+    or end_of(batch, index) <= start
 }
 
 spec fn occupies(batch: Batch, station: Station, slot: Int) -> Bool {
   any i in 0..batch.starts.size {
     batch.recipe.steps[i].task.station == station and batch.starts[i] <= slot < end_of(batch, i)
+  }
+}
+
+proof fn free_time_is_clear(step: Step, start: Int, batch: Batch) {
+  require every slot in start..start + step.length { not occupies(batch, step.task.station, slot) }
+  claim every i in 0..batch.starts.size { is_clear_of(step, start, batch, i) }
+
+  // If two bookings overlapped, both would have the slot where the later one starts.
+  prove every i in 0..batch.starts.size {
+    shared = max(start, batch.starts[i])
+    shared >= start + step.length or not occupies(batch, step.task.station, shared)
   }
 }
 
@@ -98,6 +116,12 @@ pub fn Game.play(edit self, move: Move) {
       and batch.can_reach(@kitchen, batch.starts.size, move.start))
   claim if fails { identical(self, old self) }
 
+  // The turn passes whenever the other baker has something to book.
+  claim if succeeds {
+    other = @batches[move.batch].baker.other()
+    not @can_book(other) or @turn() == other
+  }
+
   // A move adds its one booking, and never moves or drops another.
   claim @batches.size == old @batches.size
   claim if succeeds {
@@ -110,17 +134,23 @@ pub fn Game.play(edit self, move: Move) {
 
   step = @batches[move.batch].next_step() else panic("a batch with an opening has a next step")
 
-  // If the new booking overlapped another, both would have the slot where the later one starts.
+  @add_booking(move, step)
+  @due = @batches[move.batch].baker.other()
+}
+
+fn Game.add_booking(edit self, move: Move, step: Step) {
+  proved require move.batch < @batches.size and @batches[move.batch].next_step() == step
+  proved require has_room(@kitchen, step, move.start)
+    and @batches[move.batch].is_ready_at(move.start)
+
   prove every other in @batches {
-    every j in 0..other.starts.size {
-      shared = max(move.start, other.starts[j])
-      shared >= move.start + step.length or not occupies(other, step.task.station, shared)
-    }
+    every j in 0..other.starts.size { is_clear_of(step, move.start, other, j) }
+  } by {
+    free_time_is_clear(step, move.start, other)
   }
 
   @batches[move.batch].book(move.start)
   @kitchen.reserve(step.task.station, move.start, step.length)
-  @due = @batches[move.batch].baker.other()
 }
 
 // The game after this move, or none if the move isn't allowed.
