@@ -23,16 +23,13 @@ pub proof fn spoiled_just_when_nothing_fits(batch: Batch, kitchen: Kitchen) {
 
   next = batch.starts.size
   if batch.is_booked() {
+    // A batch that's fully booked is its own plan.
     prove fits(booked_plan(batch), batch, kitchen)
   } else {
     prove every start: Int {
       batch.window(kitchen, next).has(start) == is_in_a_plan(batch, kitchen, next, start)
     } by {
       window_is_exact(batch, kitchen, next, start)
-    }
-
-    prove every plan: List<Int> {
-      if fits(plan, batch, kitchen) { batch.window(kitchen, next).has(plan[next]) }
     }
   }
 }
