@@ -32,10 +32,12 @@ test "the scene shows what's booked for the time on the slider" {
   expect tab.count(css("#mixer.busy, #oven.busy")) == 2 and tab.count(css("#bench.busy")) == 0
   expect tab.count(css("#batch-pita .baking, #batch-rye .spoiled, #batch-soda .kneaded")) == 3
   expect tab.attribute(css("#hour-hand"), "transform") == "rotate(135)"
+  expect tab.attribute(css("#minute-hand"), "transform") == "rotate({4 * 360 + 180})"
   expect tab.attribute(css(".playhead div"), "style") == "left: 37.5%;"
 
   tab.click("Skip")
   expect ["pita", "rye", "soda"].map(bread => tab.count(css("#batch-{bread} .loaf"))) == [2, 0, 4]
+  expect tab.attribute(css("#batch-pita"), "transform") == "translate(97 244)"
   expect tab.count(css(".baker-blue.is-glum, .baker-red.is-glad")) == 2
 }
 

@@ -1,0 +1,25 @@
+import test_tabs { css }
+import ../pages { label_of, open_round, open_standoff }
+
+with test_tabs
+
+test "a row draws its bookings, and the rise between them" {
+  tab = open_round([:brioche], [:soda], [(0, 0), (1, 10), (0, 6)])
+  expect label_of(tab, "#recipe-brioche .station-mixer .booked") == "Mix at 3:00–3:30"
+  expect label_of(tab, "#recipe-brioche .station-bench .booked") == "Shape at 4:00–4:10"
+  expect tab.attribute(css(".rise"), "style") == "left: 12.5%; width: 12.5%;"
+  expect label_of(tab, ".latest") == "Brioche: shaping 4:00–4:10"
+}
+
+test "a window that a booking would close is left hatched" {
+  tab = open_standoff()
+  window = tab.attribute(css("#recipe-rye .window"), "style")
+  tab.hover("Start at 4:30")
+  expect tab.count(css("#recipe-rye .window")) == 0
+  expect tab.attribute(css("#recipe-rye .lost"), "style") == window
+}
+
+test "the timeline is marked every half hour" {
+  expect open_standoff().texts(css(".hours span")).join(" ")
+    == "3:00 3:30 4:00 4:30 5:00 5:30 6:00 6:30"
+}

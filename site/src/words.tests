@@ -1,0 +1,12 @@
+import ./rules/helpers { played }
+
+expect listed(["rye", "pita", "bagel"]) == "rye, pita and bagel"
+
+test "advice points out a batch to attack only when there is one" {
+  game = played([:pita], [:rye], [(0, 1), (1, 0)])
+  expect advice(game, :blue) == "The pale bars show where each step still fits. Keep yours wide."
+
+  // Thirty minutes of challah from 4:00 would take the whole of the rye's window on the bench.
+  exposed = played([:challah], [:rye], [(0, 0), (1, 2)])
+  expect advice(exposed, :blue) == "Their rye is at risk. One booking of yours could spoil it."
+}
