@@ -7,6 +7,8 @@ import ./slots { Slot, Slots, slot_count }
 pub type Baker = blue | red
 
 pub fn Baker.other(self) -> Baker {
+  claim result != self
+
   if self == :blue { :red } else { :blue }
 }
 

@@ -74,12 +74,26 @@ proof fn free_time_is_clear(step: Step, start: Int, batch: Batch) {
 
 // Blue's batches come first in the list.
 pub fn Game.new(blue: [Bread], red: [Bread], first: Baker = :blue) -> Game {
+  // Each baker gets the recipes that they were dealt, with nothing booked.
+  claim result.batches.size == blue.size + red.size
+  claim every i, bread in blue { is_fresh(result.batches[i], :blue, bread) }
+  claim every i, bread in red { is_fresh(result.batches[blue.size + i], :red, bread) }
+  claim if result.can_book(first) { result.turn() == first }
+
   batches =
     blue.map(bread => Batch(:blue, bread.recipe())) + red.map(bread => Batch(:red, bread.recipe()))
   Game { batches, kitchen: Kitchen(), due: first }
 }
 
+spec fn is_fresh(batch: Batch, baker: Baker, bread: Bread) -> Bool {
+  batch.baker == baker and batch.recipe == bread.recipe() and batch.starts.is_empty()
+}
+
 fn Game.can_book(self, baker: Baker) -> Bool {
+  claim result == any batch in @batches {
+    batch.baker == baker and not batch.openings(@kitchen).is_empty()
+  }
+
   @batches.any(
     batch => batch.baker == baker and not batch.is_booked() and not batch.is_spoiled(@kitchen)
   )
@@ -128,6 +142,11 @@ pub fn Game.play(edit self, move: Move) {
     every i, batch in old @batches {
       @batches[i].starts == if i == move.batch { batch.starts + [move.start] } else { batch.starts }
     }
+  }
+
+  // No batch ever changes hands, or changes its recipe.
+  claim every i, batch in old @batches {
+    @batches[i].baker == batch.baker and identical(@batches[i].recipe, batch.recipe)
   }
 
   if not @allows(move) { fail IllegalMove {} }
