@@ -2,7 +2,7 @@
 import ./batch { Baker, Batch, has_room }
 import ./kitchen { Kitchen, Station }
 import ./recipes { Bread, Step }
-import ./slots { Slot, slot_count }
+import ./slots { Slot, Slots, slot_count }
 
 // Books the next step of the batch at this position.
 pub data Move { batch: Size, start: Slot }
@@ -117,17 +117,24 @@ pub fn Game.turn(self) -> Baker? {
   none
 }
 
+// It's the turn of the batch's baker, the batch isn't spoiled, its dough is ready and the equipment
+// is free.
+pub spec fn Game.is_legal(self, move: Move) -> Bool {
+  @batches.get(move.batch) is some(batch)
+    and @turn() == batch.baker
+    and not batch.is_spoiled(@kitchen)
+    and batch.can_reach(@kitchen, batch.starts.size, move.start)
+}
+
 pub fn Game.allows(self, move: Move) -> Bool {
+  claim result == @is_legal(move)
+
   batch = @batches.get(move.batch) else return false
   @turn() == batch.baker and batch.openings(@kitchen).has(move.start)
 }
 
 pub fn Game.play(edit self, move: Move) {
-  claim succeeds
-    == old (@batches.get(move.batch) is some(batch)
-      and @turn() == batch.baker
-      and not batch.is_spoiled(@kitchen)
-      and batch.can_reach(@kitchen, batch.starts.size, move.start))
+  claim succeeds == old @is_legal(move)
   claim if fails { identical(self, old self) }
 
   // The turn passes whenever the other baker has something to book.
@@ -174,20 +181,57 @@ fn Game.add_booking(edit self, move: Move, step: Step) {
 
 // The game after this move, or none if the move isn't allowed.
 pub fn Game.after(self, move: Move) -> Game? {
+  claim (result is not none) == @is_legal(move)
+
   var next = self
   next.play(move) catch _ { return none }
   next
 }
 
+spec fn comes_before(one: Move, other: Move) -> Bool {
+  one.batch < other.batch or (one.batch == other.batch and one.start < other.start)
+}
+
+spec fn are_in_order(moves: [Move]) -> Bool {
+  every later in 0..moves.size {
+    every earlier in 0..later { comes_before(moves[earlier], moves[later]) }
+  }
+}
+
+// The page's + buttons and the rivals both choose among these.
 pub fn Game.moves(self) -> List<Move> {
+  // They're just the moves that `play` accepts, and there's one for as long as the game is on.
+  claim every move: Move { result.has(move) == @is_legal(move) }
+  claim result.is_empty() == (@turn() is none)
+
+  // None is listed twice, and the keys can step through them in order.
+  claim are_in_order(result)
+
   baker = @turn() else return []
   var moves = List<Move>()
   for index, batch in @batches {
-    if batch.baker != baker { continue }
-    for start in batch.openings(@kitchen).list() { moves.push(Move { batch: index, start }) }
+    invariant every move: Move { moves.has(move) == (move.batch < index and @is_legal(move)) }
+    invariant every move in moves { move.batch < index }
+    invariant are_in_order(moves)
+    invariant moves.is_empty() == every other in @batches[..index] {
+      other.baker != baker or other.openings(@kitchen).is_empty()
+    }
+
+    if batch.baker == baker { moves.append(moves_at(index, batch.openings(@kitchen))) }
   }
 
   moves
+}
+
+fn moves_at(batch: Size, starts: Slots) -> List<Move> {
+  claim every move: Move {
+    result.has(move) == (move.batch == batch and starts.has(move.start))
+  }
+
+  claim result.is_empty() == starts.is_empty()
+  claim are_in_order(result)
+
+  starts.list().map(start => Move { batch, start })
 }
 
 // The loaves of the baker's batches that have all their steps booked.

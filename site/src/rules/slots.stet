@@ -52,6 +52,11 @@ pub fn Slots.is_empty(self) -> Bool {
 pub fn Slots.count(self) -> Int { (@bits & Slots.whole_morning().bits).count_ones() }
 
 pub fn Slots.list(self) -> List<Slot> {
+  claim every slot: Slot { result.has(slot) == @has(slot) }
+  claim every later in 0..result.size {
+    every earlier in 0..later { result[earlier] < result[later] }
+  }
+
   var slots = List<Slot>()
   for slot in 0..slot_count {
     if @has(slot) { slots.push(slot) }
