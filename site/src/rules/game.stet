@@ -120,6 +120,8 @@ pub fn Game.turn(self) -> Baker? {
 // It's the turn of the batch's baker, the batch isn't spoiled, its dough is ready and the equipment
 // is free.
 pub spec fn Game.is_legal(self, move: Move) -> Bool {
+  opaque
+
   @batches.get(move.batch) is some(batch)
     and @turn() == batch.baker
     and not batch.is_spoiled(@kitchen)

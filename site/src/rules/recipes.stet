@@ -35,7 +35,10 @@ pub table Bread | label: Str {
   sourdough     | "Sourdough"
 }
 
-pub data Recipe { bread: Bread, loaves: Size, steps: List<Step> } where steps.size >= 1
+// No recipe makes more than a dozen loaves, so no count of them can overflow.
+pub type Loaves = Int where 1 <= it <= 12
+
+pub data Recipe { bread: Bread, loaves: Loaves, steps: List<Step> } where steps.size >= 1
 
 fn work(task: Task, length: Length, rise: (Wait, Wait)) -> Step {
   Step { task, length, min_rise: rise.0, max_rise: rise.1 }
@@ -59,7 +62,7 @@ table steps_for(bread: Bread) -> List<Step> {
 }
 
 // A recipe that's harder to fit in makes more loaves.
-table loaves_of(bread: Bread) -> Size {
+table loaves_of(bread: Bread) -> Loaves {
   :pita                  => 2
   :pretzel or :focaccia  => 3
   :soda or :bagel        => 4

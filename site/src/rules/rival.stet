@@ -20,6 +20,9 @@ const replies_tried = 4
 
 const unbeatable = 1_000_000
 
+// No list of batches is long enough to lead by more, which shows that the search can't overflow.
+const lead_limit = 1 << 60
+
 // A guess, in percent, that a step will get booked, when its window has this many starts beyond
 // what a single ten-minute job could cover.
 table chance_of_step(spare_starts: Int) -> Int {
@@ -32,6 +35,8 @@ table chance_of_step(spare_starts: Int) -> Int {
 
 // What a batch is likely to bring in, in hundredths of a loaf.
 fn prospect(batch: Batch, kitchen: Kitchen) -> Int {
+  claim 0 <= result <= batch.recipe.loaves * 100
+
   var worth: Int = batch.recipe.loaves * 100
   for index in batch.starts.size..batch.recipe.steps.size {
     starts = batch.window(kitchen, index).count()
@@ -44,6 +49,8 @@ fn prospect(batch: Batch, kitchen: Kitchen) -> Int {
 
 // How far ahead this baker seems to be.
 fn lead(game: Game, baker: Baker) -> Int {
+  claim -lead_limit <= result <= lead_limit
+
   game.batches.sum(batch => {
     worth = prospect(batch, game.kitchen)
     if batch.baker == baker { worth } else { -worth }
@@ -54,11 +61,17 @@ data Option { move: Move, next: Game, lead: Int }
 
 // The moves that look best at a glance to the baker whose turn it is.
 fn shortlist(game: Game, mover: Baker, count: Size) -> List<Option> {
+  claim every option in result { game.is_legal(option.move) }
+  claim result.is_empty() == (count == 0 or game.turn() is none)
+
   var options = game.moves().filter_map(move => {
     next = try game.after(move)
     Option { move, lead: lead(next, mover), next }
   })
 
+  prove every option in options { game.is_legal(option.move) }
+  prove options.is_empty() == (game.turn() is none)
+  prove every option in options { option.lead >= -lead_limit }
   options.sort_by(option => -option.lead)
   options.truncate(count)
   options
@@ -66,7 +79,10 @@ fn shortlist(game: Game, mover: Baker, count: Size) -> List<Option> {
 
 // The baker's lead after `depth` more bookings, by minimax. A line is dropped as soon as it's known
 // to end outside `floor` and `ceiling`, since one baker or the other would avoid it.
-fn look_ahead(game: Game, baker: Baker, depth: Int, floor: Int, ceiling: Int) -> Int {
+fn look_ahead(game: Game, baker: Baker, depth: Size, floor: Int, ceiling: Int) -> Int {
+  claim min(min(floor, ceiling), -lead_limit) <= result <= max(max(floor, ceiling), lead_limit)
+  decreases depth
+
   mover = game.turn() else return lead(game, baker)
   if depth == 0 { return lead(game, baker) }
 
@@ -82,12 +98,21 @@ fn look_ahead(game: Game, baker: Baker, depth: Int, floor: Int, ceiling: Int) ->
 
 // The rival's move for whoever has the turn. It's none once the game is over.
 pub fn Rival.choose(self, game: Game, edit rng: Rng) -> Move? {
+  // A rival is never left thinking: while the game is on, it comes back with a move that's
+  // accepted.
+  claim (result is none) == (game.turn() is none)
+  claim if result is some(move) { game.is_legal(move) }
+  claim terminates
+  claim never panics except ["deep recursion"]
+
   baker = try game.turn()
   var best: Move? = none, best_score = -unbeatable
   for option in shortlist(game, baker, first_moves_tried) {
+    invariant -lead_limit <= best_score <= lead_limit + @whim
+
     whim = rng.below(@whim)
     score = whim + look_ahead(option.next, baker, @depth - 1, best_score - whim, unbeatable)
-    if score > best_score { (best, best_score) = (option.move, score) }
+    if best is none or score > best_score { (best, best_score) = (option.move, score) }
   }
 
   best

@@ -47,3 +47,12 @@ test "a saved round whose bookings overlap is set aside" {
   tab = open_round([:bagel], [:rye], [(0, 0), (1, 1)])
   expect tab.count(css(".block")) == 0 and tab.is_visible("Sourdough")
 }
+
+test "the rival still answers when the round can't be saved" {
+  tab = open_tab("/")
+  tab.click("Start at 3:00")
+  tab.set_storage_full(true)
+  expect pages.prompt(tab)[0] == "Pip is thinking…"
+  wait(10s)
+  expect pages.prompt(tab)[0] == "Your turn. The sourdough needs the bench for 20 minutes."
+}
