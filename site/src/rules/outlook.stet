@@ -1,9 +1,10 @@
 // What the page says about a game: its bookings, how each batch stands, and what a move would do.
 import ./batch { Baker, Batch }
 import ./game { Game, Move }
+import ./kitchen { Kitchen }
 import ./plans
 import ./recipes { Bread, Task }
-import ./slots { Stretch }
+import ./slots { Slots, Stretch, are_separate, slot_count }
 
 pub data Booking { batch: Size, baker: Baker, bread: Bread, task: Task, time: Stretch }
 
@@ -35,9 +36,51 @@ pub fn batches_of(game: Game, baker: Baker) -> List<Size> {
 
 // The times that a step could still take up, from its first start to the end of its last.
 pub fn window_times(game: Game, position: Size, index: Int) -> List<Stretch> {
+  require position < game.batches.size and 0 <= index < game.batches[position].recipe.steps.size
+
+  // The pale bars cover just the slots that the step takes up in some way of finishing its batch.
+  claim every slot: Int {
+    (any time in result { time.covers(slot) })
+      == (index >= game.batches[position].starts.size
+        and could_take_up(game.batches[position], game.kitchen, index, slot))
+  }
+
+  claim are_separate(result)
+
   batch = game.batches[position]
   if index < batch.starts.size { return [] }
-  batch.window(game.kitchen, index).after(0, batch.recipe.steps[index].length - 1).stretches()
+  window_slots(batch, game.kitchen, index).stretches()
+}
+
+spec fn could_take_up(batch: Batch, kitchen: Kitchen, index: Int, slot: Int) -> Bool {
+  require 0 <= index < batch.recipe.steps.size
+
+  any plan: List<Int> {
+    plans.fits(plan, batch, kitchen)
+      and plan[index] <= slot < plan[index] + batch.recipe.steps[index].length
+  }
+}
+
+fn window_slots(batch: Batch, kitchen: Kitchen, index: Int) -> Slots {
+  require batch.starts.size <= index < batch.recipe.steps.size
+  claim every slot: Int {
+    result.has(slot) == could_take_up(batch, kitchen, index, slot)
+  }
+
+  window = batch.window(kitchen, index)
+  prove every start: Int {
+    window.has(start) == plans.is_in_a_plan(batch, kitchen, index, start)
+  } by {
+    plans.window_is_exact(batch, kitchen, index, start)
+  }
+
+  prove every plan: List<Int> {
+    if plans.fits(plan, batch, kitchen) {
+      window.has(plan[index]) and plan[index] + batch.recipe.steps[index].length <= slot_count
+    }
+  }
+
+  window.after(0, batch.recipe.steps[index].length - 1)
 }
 
 // A batch is at risk if the other baker could spoil it with one booking.

@@ -34,7 +34,7 @@ pub proof fn spoiled_just_when_nothing_fits(batch: Batch, kitchen: Kitchen) {
   }
 }
 
-spec fn is_in_a_plan(batch: Batch, kitchen: Kitchen, index: Int, start: Int) -> Bool {
+pub spec fn is_in_a_plan(batch: Batch, kitchen: Kitchen, index: Int, start: Int) -> Bool {
   any plan: List<Int> { fits(plan, batch, kitchen) and plan.get(index) == start }
 }
 

@@ -20,6 +20,14 @@ pub data Stretch { start: Int, end: Int }
 
 pub fn Stretch.clock_times(self) -> Text { "{clock_time(@start)}–{clock_time(@end)}" }
 
+pub spec fn Stretch.covers(self, slot: Int) -> Bool { @start <= slot < @end }
+
+// The stretches are in order, none is empty, and no two of them touch.
+pub spec fn are_separate(stretches: [Stretch]) -> Bool {
+  (every stretch in stretches { stretch.start < stretch.end })
+    and every i in 1..stretches.size { stretches[i - 1].end < stretches[i].start }
+}
+
 // A set of slots. It's kept as bits, since the rival goes through a great many as it looks ahead.
 pub type Slots { bits: u32 }
 
@@ -67,8 +75,19 @@ pub fn Slots.list(self) -> List<Slot> {
 
 // The set's unbroken stretches, in order.
 pub fn Slots.stretches(self) -> List<Stretch> {
+  claim every slot: Int { @has(slot) == any stretch in result { stretch.covers(slot) } }
+  claim are_separate(result)
+
   var stretches = List<Stretch>()
-  for slot in @list() {
+  for slot in 0..slot_count {
+    invariant every other: Int {
+      (other < slot and @has(other)) == any stretch in stretches { stretch.covers(other) }
+    }
+    invariant are_separate(stretches)
+    invariant every stretch in stretches { stretch.end <= slot }
+    invariant @has(slot - 1) == (stretches.last()?.end == slot)
+
+    if not @has(slot) { continue }
     if @has(slot - 1) {
       stretches[stretches.size - 1].end += 1
     } else {
