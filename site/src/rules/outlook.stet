@@ -8,8 +8,25 @@ import ./slots { Slots, Stretch, are_separate, slot_count }
 
 pub data Booking { batch: Size, baker: Baker, bread: Bread, task: Task, time: Stretch }
 
+// Whether the booking shows this booked step of the batch at this position.
+spec fn Booking.shows(self, game: Game, position: Int, index: Int) -> Bool {
+  batch = game.batches.get(position) else return false
+  start = batch.starts.get(index) else return false
+  step = batch.recipe.steps[index]
+  @batch == position
+    and @baker == batch.baker
+    and @bread == batch.recipe.bread
+    and @task == step.task
+    and @time.start == start
+    and @time.end - @time.start == step.length
+}
+
 // The bookings of the batch at this position, in the recipe's order.
 pub fn bookings_of(game: Game, position: Size) -> List<Booking> {
+  require position < game.batches.size
+  claim result.size == game.batches[position].starts.size
+  claim every index, booking in result { booking.shows(game, position, index) }
+
   batch = game.batches[position]
   List.filled_by(batch.starts.size, index => {
     step = batch.recipe.steps[index]
@@ -24,13 +41,60 @@ pub fn bookings_of(game: Game, position: Size) -> List<Booking> {
   })
 }
 
+spec fn Booking.is_in(self, game: Game) -> Bool {
+  batch = game.batches.get(@batch) else return false
+  any index in 0..batch.starts.size { @shows(game, @batch, index) }
+}
+
+spec fn Booking.is_clear_of(self, other: Booking) -> Bool {
+  @task.station != other.task.station
+    or @time.end <= other.time.start
+    or other.time.end <= @time.start
+}
+
+spec fn never_overlap(all: [Booking]) -> Bool {
+  every later in 0..all.size {
+    every earlier in 0..later { all[earlier].is_clear_of(all[later]) }
+  }
+}
+
 pub fn bookings(game: Game) -> List<Booking> {
-  positions(game).flat_map(position => bookings_of(game, position))
+  // Every booked step has a block on the timeline, and every block is a booked step.
+  claim every position, batch in game.batches {
+    every index in 0..batch.starts.size {
+      any booking in result { booking.shows(game, position, index) }
+    }
+  }
+
+  claim every booking in result { booking.is_in(game) }
+
+  // No block is drawn over another.
+  claim never_overlap(result)
+
+  var all = List<Booking>()
+  for position in 0..game.batches.size {
+    invariant every done in 0..position {
+      every index in 0..game.batches[done].starts.size {
+        any booking in all { booking.shows(game, done, index) }
+      }
+    }
+
+    invariant every booking in all { booking.batch < position and booking.is_in(game) }
+    invariant never_overlap(all)
+
+    all.append(bookings_of(game, position))
+  }
+
+  all
 }
 
 fn positions(game: Game) -> List<Size> { List.filled_by(game.batches.size, position => position) }
 
 pub fn batches_of(game: Game, baker: Baker) -> List<Size> {
+  claim every position: Size {
+    result.has(position) == (game.batches.get(position)?.baker == baker)
+  }
+
   positions(game).filter(position => game.batches[position].baker == baker)
 }
 

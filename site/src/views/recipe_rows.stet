@@ -81,17 +81,16 @@ view StepLine(position: Size, index: Int) {
   game = aim.shown_game
   batch = game.batches.get(position) else return
   step = batch.recipe.steps.get(index) else return
+  booked = outlook.bookings_of(game, position)
 
   <div class="step station-{step.task.station.name}">
     for i, time in outlook.window_times(session.game, position, index) key i {
       <Bar time={time} class="lost"/>
     }
-    if batch.starts.get(index) is some(start) {
-      if index > 0 {
-        risen_from = batch.starts[index - 1] + batch.recipe.steps[index - 1].length
-        <Bar time={Stretch { start: risen_from, end: start }} class="rise"/>
+    if booked.get(index)?.time is some(time) {
+      if booked.get(index - 1) is some(previous) {
+        <Bar time={Stretch { start: previous.time.end, end: time.start }} class="rise"/>
       }
-      time = Stretch { start, end: start + step.length }
       <Bar
         time={time}
         class="booked"
