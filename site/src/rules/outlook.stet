@@ -1,10 +1,10 @@
 // What the page says about a game: its bookings, how each batch stands, and what a move would do.
-import ./batch { Baker, Batch }
+import ./batch { Baker, Batch, has_room }
 import ./game { Game, Move }
 import ./kitchen { Kitchen }
-import ./plans
-import ./recipes { Bread, Task }
-import ./slots { Slots, Stretch, are_separate, slot_count }
+import ./plans { has_a_plan }
+import ./recipes { Bread, Step, Task }
+import ./slots { Slot, Slots, Stretch, are_separate, slot_count }
 
 pub data Booking { batch: Size, baker: Baker, bread: Bread, task: Task, time: Stretch }
 
@@ -157,27 +157,75 @@ pub table Status | label: Str {
 
 pub fn status(game: Game, position: Size) -> Status {
   require position < game.batches.size
-  claim (result == :spoiled)
-    == not any plan: List<Int> { plans.fits(plan, game.batches[position], game.kitchen) }
+  spec judged = game.batches[position]
+  claim (result == :spoiled) == not has_a_plan(judged, game.kitchen)
+  claim (result == :safe) == (judged.starts.size == judged.recipe.steps.size)
+  claim (result == :at_risk)
+    == (has_a_plan(judged, game.kitchen)
+      and any other in game.batches { could_ruin(other, judged, game.kitchen) })
 
   batch = game.batches[position]
-  proof plans.spoiled_just_when_nothing_fits(batch, game.kitchen)
   if batch.is_booked() { return :safe }
   if batch.is_spoiled(game.kitchen) { return :spoiled }
   if game.batches.any(other => threatens(game, other, batch)) { :at_risk } else { :open }
 }
 
+// The attacker is the other baker's, and may book its next step across all of the victim's plans.
+spec fn could_ruin(attacker: Batch, victim: Batch, kitchen: Kitchen) -> Bool {
+  step = attacker.recipe.steps.get(attacker.starts.size) else return false
+  attacker.baker != victim.baker and has_a_plan(attacker, kitchen) and any start: Slot {
+    attacker.can_reach(kitchen, attacker.starts.size, start)
+      and blocks_every_plan(step, start, victim, kitchen)
+  }
+}
+
+spec fn blocks_every_plan(step: Step, start: Slot, victim: Batch, kitchen: Kitchen) -> Bool {
+  not any plan: List<Int> {
+    plans.fits(plan, victim, kitchen) and plans.avoids(plan, victim, step, start)
+  }
+}
+
 fn threatens(game: Game, attacker: Batch, victim: Batch) -> Bool {
+  claim result == could_ruin(attacker, victim, game.kitchen)
+
   if attacker.baker == victim.baker { return false }
   step = attacker.next_step() else return false
-  attacker.openings(game.kitchen).list().any(start => {
-    var kitchen = copy game.kitchen
-    kitchen.reserve(step.task.station, start, step.length)
-    victim.is_spoiled(kitchen)
-  })
+  attacker.openings(game.kitchen)
+    .list()
+    .any(start => would_spoil(step, start, victim, game.kitchen))
+}
+
+fn would_spoil(step: Step, start: Slot, victim: Batch, kitchen: Kitchen) -> Bool {
+  claim result == blocks_every_plan(step, start, victim, kitchen)
+
+  var busier = copy kitchen
+  busier.reserve(step.task.station, start, step.length)
+  prove every own: Step {
+    every at: Int {
+      has_room(busier, own, at)
+        == (has_room(kitchen, own, at)
+          and (own.task.station != step.task.station
+            or at + own.length <= start
+            or start + step.length <= at))
+    }
+  }
+
+  prove every plan: List<Int> {
+    plans.fits(plan, victim, busier)
+      == (plans.fits(plan, victim, kitchen) and plans.avoids(plan, victim, step, start))
+  }
+
+  proof plans.spoiled_just_when_nothing_fits(victim, busier)
+
+  victim.is_spoiled(busier)
 }
 
 pub fn at_risk(game: Game, baker: Baker) -> List<Size> {
+  claim every position: Size {
+    result.has(position)
+      == (game.batches.get(position)?.baker == baker and status(game, position) == :at_risk)
+  }
+
   batches_of(game, baker).filter(position => status(game, position) == :at_risk)
 }
 

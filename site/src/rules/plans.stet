@@ -2,6 +2,7 @@
 // It's stated in terms of plans, which give a start for each step. The page never makes one.
 import ./batch { Batch, has_room, may_follow }
 import ./kitchen { Kitchen }
+import ./recipes { Step }
 import ./slots { slot_count }
 
 // The plan keeps the batch's bookings, and goes on from them for as many steps as it has starts.
@@ -18,8 +19,15 @@ pub spec fn fits(plan: [Int], batch: Batch, kitchen: Kitchen) -> Bool {
   plan.size == batch.recipe.steps.size and fits_so_far(plan, batch, kitchen)
 }
 
+pub spec fn has_a_plan(batch: Batch, kitchen: Kitchen) -> Bool {
+  opaque
+
+  any plan: List<Int> { fits(plan, batch, kitchen) }
+}
+
 pub proof fn spoiled_just_when_nothing_fits(batch: Batch, kitchen: Kitchen) {
-  claim batch.is_spoiled(kitchen) == not (any plan: List<Int> { fits(plan, batch, kitchen) })
+  about has_a_plan
+  claim batch.is_spoiled(kitchen) == not has_a_plan(batch, kitchen)
 
   next = batch.starts.size
   if batch.is_booked() {
@@ -57,6 +65,16 @@ pub proof fn window_is_exact(batch: Batch, kitchen: Kitchen, index: Int, start: 
   if batch.window(kitchen, index).has(start) {
     plan = finished(leading_to(batch, kitchen, index, start), batch, kitchen)
     prove fits(plan, batch, kitchen) and plan.get(index) == start
+  }
+}
+
+// Whether the plan's remaining steps keep off a booking of `step` that begins at `start`.
+pub spec fn avoids(plan: [Int], batch: Batch, step: Step, start: Int) -> Bool {
+  require plan.size == batch.recipe.steps.size
+
+  every i in batch.starts.size..plan.size {
+    own = batch.recipe.steps[i]
+    own.task.station != step.task.station or plan[i] + own.length <= start or start + step.length <= plan[i]
   }
 }
 
