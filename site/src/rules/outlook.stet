@@ -232,7 +232,25 @@ pub fn at_risk(game: Game, baker: Baker) -> List<Size> {
 // A baker's loaves, by how their batches stand.
 pub data Tally { safe: Int, in_play: Int, spoiled: Int }
 
+spec fn loaves_where(batches: [Batch], is_counted: fn(Batch) -> Bool) -> Int {
+  batches.sum(batch => if is_counted(batch) { Int(batch.recipe.loaves) } else { 0 })
+}
+
 pub fn tally(game: Game, baker: Baker) -> Tally {
+  // A loaf is counted as spoiled just when no plan fits its batch.
+  claim result.spoiled
+    == loaves_where(game.batches, it => it.baker == baker and not has_a_plan(it, game.kitchen))
+  claim result.safe == loaves_where(
+    game.batches,
+    it => it.baker == baker and it.starts.size == it.recipe.steps.size,
+  )
+  claim result.in_play == loaves_where(
+    game.batches,
+    it => it.baker == baker
+      and it.starts.size < it.recipe.steps.size
+      and has_a_plan(it, game.kitchen),
+  )
+
   var in_play = 0, spoiled = 0
   for batch in game.batches {
     if batch.baker != baker or batch.is_booked() { continue }
@@ -250,12 +268,34 @@ pub fn tally(game: Game, baker: Baker) -> Tally {
 // narrows.
 pub data Effect { booking: Booking, spoiled: List<Size>, squeezed: List<Size> }
 
+// There's a batch at this position, and no plan fits it.
+pub spec fn is_lost(game: Game, position: Int) -> Bool {
+  game.batches.get(position) is some(batch) and not has_a_plan(batch, game.kitchen)
+}
+
 // It's none if the move isn't allowed.
 pub fn effect_of(game: Game, move: Move) -> Effect? {
+  claim (result is not none) == game.is_legal(move)
+  claim if result is some(effect) and game.after(move) is some(next) {
+    effect.booking.shows(next, move.batch, game.batches[move.batch].starts.size)
+      and effect.booking.time.start == move.start
+  }
+
+  // A move is said to spoil just the batches that had a plan before it, and have none after it.
+  claim if result is some(effect) and game.after(move) is some(next) {
+    every position: Size {
+      effect.spoiled.has(position) == (is_lost(next, position) and not is_lost(game, position))
+    }
+  }
+
   next = try game.after(move)
   booking = try bookings_of(next, move.batch).last()
   var spoiled = List<Size>(), squeezed = List<Size>()
   for position, batch in next.batches {
+    invariant every other: Size {
+      spoiled.has(other) == (other < position and is_lost(next, other) and not is_lost(game, other))
+    }
+
     if game.batches[position].is_spoiled(game.kitchen) { continue }
     if batch.is_spoiled(next.kitchen) {
       spoiled.push(position)
