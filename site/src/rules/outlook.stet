@@ -1,5 +1,5 @@
 // What the page says about a game: its bookings, how each batch stands, and what a move would do.
-import ./batch { Baker, Batch, has_room }
+import ./batch { Baker, Batch }
 import ./game { Game, Move }
 import ./kitchen { Kitchen }
 import ./plans { has_a_plan }
@@ -200,21 +200,7 @@ fn would_spoil(step: Step, start: Slot, victim: Batch, kitchen: Kitchen) -> Bool
 
   var busier = copy kitchen
   busier.reserve(step.task.station, start, step.length)
-  prove every own: Step {
-    every at: Int {
-      has_room(busier, own, at)
-        == (has_room(kitchen, own, at)
-          and (own.task.station != step.task.station
-            or at + own.length <= start
-            or start + step.length <= at))
-    }
-  }
-
-  prove every plan: List<Int> {
-    plans.fits(plan, victim, busier)
-      == (plans.fits(plan, victim, kitchen) and plans.avoids(plan, victim, step, start))
-  }
-
+  proof plans.a_booking_rules_out_the_plans_in_its_way(victim, kitchen, busier, step, start)
   proof plans.spoiled_just_when_nothing_fits(victim, busier)
 
   victim.is_spoiled(busier)
@@ -305,6 +291,40 @@ pub fn effect_of(game: Game, move: Move) -> Effect? {
   }
 
   Effect { booking, spoiled, squeezed }
+}
+
+// Whether a move would spoil its own batch. The page marks such a start with a ×.
+pub fn gives_up(game: Game, move: Move) -> Bool {
+  claim if game.after(move) is some(next) { result == is_lost(next, move.batch) }
+
+  batch = game.batches[move.batch]
+  proof if game.after(move) is some(next) {
+    plans.window_is_exact(batch, game.kitchen, batch.starts.size, move.start)
+    plans.a_booking_keeps_the_plans_that_it_follows(
+      batch,
+      next.batches[move.batch],
+      game.kitchen,
+      next.kitchen,
+      move.start,
+    )
+  }
+
+  not batch.window(game.kitchen, batch.starts.size).has(move.start)
+}
+
+// No later move brings a spoiled batch back.
+pub proof fn spoiled_for_good(game: Game, move: Move, position: Size) {
+  claim if is_lost(game, position) and game.after(move) is some(next) { is_lost(next, position) }
+
+  if is_lost(game, position)
+      and game.after(move) is some(next)
+      and game.batches[move.batch].next_step() is some(step) {
+    batch = game.batches[position]
+    prove identical(next.batches[position], batch)
+    plans.a_booking_rules_out_the_plans_in_its_way(
+      batch, game.kitchen, next.kitchen, step, move.start,
+    )
+  }
 }
 
 fn starts_left(game: Game, batch: Batch) -> Int {

@@ -1,9 +1,9 @@
 // The proof that windows are exact, and so that a batch is spoiled just when it can't be finished.
 // It's stated in terms of plans, which give a start for each step. The page never makes one.
 import ./batch { Batch, has_room, may_follow }
-import ./kitchen { Kitchen }
+import ./kitchen { Kitchen, Station }
 import ./recipes { Step }
-import ./slots { slot_count }
+import ./slots { Slot, slot_count }
 
 // The plan keeps the batch's bookings, and goes on from them for as many steps as it has starts.
 spec fn fits_so_far(plan: [Int], batch: Batch, kitchen: Kitchen) -> Bool {
@@ -68,16 +68,6 @@ pub proof fn window_is_exact(batch: Batch, kitchen: Kitchen, index: Int, start: 
   }
 }
 
-// Whether the plan's remaining steps keep off a booking of `step` that begins at `start`.
-pub spec fn avoids(plan: [Int], batch: Batch, step: Step, start: Int) -> Bool {
-  require plan.size == batch.recipe.steps.size
-
-  every i in batch.starts.size..plan.size {
-    own = batch.recipe.steps[i]
-    own.task.station != step.task.station or plan[i] + own.length <= start or start + step.length <= plan[i]
-  }
-}
-
 // A window leaves nothing out.
 
 proof fn a_plan_reaches(plan: [Int], batch: Batch, kitchen: Kitchen, index: Int) {
@@ -127,4 +117,85 @@ spec fn finished(plan: [Int], batch: Batch, kitchen: Kitchen) -> [Int] {
       and batch.can_finish(kitchen, last + 1, slot)
   ) else return []
   finished(plan + [later], batch, kitchen)
+}
+
+// What one more booking does to a batch's plans.
+
+// `busier` is the kitchen once `step` has been booked at `start`.
+pub spec fn adds_booking(kitchen: Kitchen, busier: Kitchen, step: Step, start: Int) -> Bool {
+  every station: Station {
+    every slot: Int {
+      busier.free(station).has(slot)
+        == (kitchen.free(station).has(slot)
+          and not (station == step.task.station and start <= slot < start + step.length))
+    }
+  }
+}
+
+spec fn are_apart(one: Step, one_start: Int, other: Step, other_start: Int) -> Bool {
+  one.task.station != other.task.station
+    or one_start + one.length <= other_start
+    or other_start + other.length <= one_start
+}
+
+// Whether the plan's remaining steps keep off a booking of `step` that begins at `start`.
+pub spec fn avoids(plan: [Int], batch: Batch, step: Step, start: Int) -> Bool {
+  require plan.size == batch.recipe.steps.size
+
+  every i in batch.starts.size..plan.size { are_apart(batch.recipe.steps[i], plan[i], step, start) }
+}
+
+pub proof fn a_booking_rules_out_the_plans_in_its_way(
+  batch: Batch,
+  kitchen: Kitchen,
+  busier: Kitchen,
+  step: Step,
+  start: Slot,
+) {
+  require adds_booking(kitchen, busier, step, start)
+  claim every plan: List<Int> {
+    fits(plan, batch, busier) == (fits(plan, batch, kitchen) and avoids(plan, batch, step, start))
+  }
+
+  prove every own: Step {
+    every at: Int {
+      has_room(busier, own, at) == (has_room(kitchen, own, at) and are_apart(own, at, step, start))
+    }
+  }
+}
+
+// `booked` is the batch once its own next step has been booked at `start`.
+pub proof fn a_booking_keeps_the_plans_that_it_follows(
+  batch: Batch,
+  booked: Batch,
+  kitchen: Kitchen,
+  busier: Kitchen,
+  start: Slot,
+) {
+  require identical(booked.recipe, batch.recipe) and booked.starts == batch.starts + [start]
+  require has_room(kitchen, batch.recipe.steps[batch.starts.size], start)
+  require adds_booking(kitchen, busier, batch.recipe.steps[batch.starts.size], start)
+  claim every plan: List<Int> {
+    fits(plan, booked, busier)
+      == (fits(plan, batch, kitchen) and plan.get(batch.starts.size) == start)
+  }
+
+  step = batch.recipe.steps[batch.starts.size]
+  a_booking_rules_out_the_plans_in_its_way(booked, kitchen, busier, step, start)
+  prove every plan: List<Int> {
+    if fits(plan, booked, kitchen) { avoids(plan, booked, step, start) }
+  } by {
+    steps_are_in_order(plan, booked, kitchen)
+  }
+}
+
+// Each step of a plan is over before any later one begins.
+proof fn steps_are_in_order(plan: [Int], batch: Batch, kitchen: Kitchen) {
+  claim if fits(plan, batch, kitchen) {
+    every later in 0..plan.size {
+      every earlier in 0..later {
+        plan[earlier] + batch.recipe.steps[earlier].length <= plan[later]
+      }
+    }
+  }
 }

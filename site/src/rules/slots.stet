@@ -75,7 +75,10 @@ pub fn Slots.list(self) -> List<Slot> {
 
 // The set's unbroken stretches, in order.
 pub fn Slots.stretches(self) -> List<Stretch> {
-  claim every slot: Int { @has(slot) == any stretch in result { stretch.covers(slot) } }
+  claim every slot: Int {
+    @has(slot) == any stretch in result { stretch.covers(slot) }
+  }
+
   claim are_separate(result)
 
   var stretches = List<Stretch>()
@@ -83,6 +86,7 @@ pub fn Slots.stretches(self) -> List<Stretch> {
     invariant every other: Int {
       (other < slot and @has(other)) == any stretch in stretches { stretch.covers(other) }
     }
+
     invariant are_separate(stretches)
     invariant every stretch in stretches { stretch.end <= slot }
     invariant @has(slot - 1) == (stretches.last()?.end == slot)

@@ -1,5 +1,6 @@
 // The rows for the mixer, the bench and the oven, where the bookings are made.
 import icons { Icon }
+import ../rules/game { Move }
 import ../rules/kitchen { Station }
 import ../rules/outlook { Booking }
 import ../rules/slots { Slot, Stretch, clock_time }
@@ -67,11 +68,12 @@ view Openings(position: Size, station: Station) {
 
   if batch.next_step()?.task.station != station { return }
 
-  window = batch.window(session.game.kitchen, batch.starts.size)
-
   for start in aim.starts {
     <Bar time={Stretch { start, end: start + 1 }} class="opening baker-{batch.baker.name}">
-      <StartButton start={start} is_doomed={not window.has(start)}/>
+      <StartButton
+        start={start}
+        is_doomed={outlook.gives_up(session.game, Move { batch: position, start })}
+      />
     </Bar>
   }
 }
