@@ -1,15 +1,44 @@
 // What happens to each batch when the morning is run by its bookings.
 import ./batch { Baker, Batch }
 import ./game { Game }
+import ./kitchen { Kitchen }
+import ./plans { has_a_plan }
 import ./recipes { Task }
 import ./slots { Stretch, slot_count }
 
 pub type Stage = unmixed | working(Task, Stretch) | rising(since: Int) | baked | spoiled
 
+// Every step of the recipe is booked, and is over by the start of this slot.
+spec fn is_done_by(batch: Batch, slot: Int) -> Bool {
+  every index, step in batch.recipe.steps {
+    batch.starts.get(index) is some(start) and start + step.length <= slot
+  }
+}
+
 // How a batch stands during this slot. `slot_count` stands for the time after the shop has opened.
-pub fn stage_at(batch: Batch, slot: Int) -> Stage {
+pub fn stage_at(batch: Batch, kitchen: Kitchen, slot: Int) -> Stage {
+  // A batch is only shown spoiled if no plan fits it.
+  claim if result == :spoiled { not has_a_plan(batch, kitchen) }
+
+  // It's worked on at just the times that it's booked for, and is baked once those are all over.
+  claim every index, start in batch.starts {
+    step = batch.recipe.steps[index]
+    if start <= slot < start + step.length {
+      result is :working(task, time)
+        and task == step.task
+        and time.start == start
+        and time.end == start + step.length
+    }
+  }
+
+  claim if result is :working(_, _) {
+    any index, start in batch.starts { start <= slot < start + batch.recipe.steps[index].length }
+  }
+
+  claim (result == :baked) == is_done_by(batch, slot)
+
   index = batch.starts.find_last_where(start => start <= slot) else {
-    return if slot < slot_count { :unmixed } else { :spoiled }
+    return if slot >= slot_count and batch.is_spoiled(kitchen) { :spoiled } else { :unmixed }
   }
 
   step = batch.recipe.steps[index]
@@ -17,20 +46,46 @@ pub fn stage_at(batch: Batch, slot: Int) -> Stage {
   if slot < time.end { return :working(step.task, time) }
   if index == batch.recipe.steps.size - 1 { return :baked }
 
-  // Dough whose next step was never booked rises for as long as it can.
-  is_stranded = index == batch.starts.size - 1
+  // Dough whose next step can't be booked rises for as long as it can.
+  is_stranded = index == batch.starts.size - 1 and batch.is_spoiled(kitchen)
   if is_stranded and slot >= min(time.end + step.max_rise, slot_count) { return :spoiled }
   :rising(time.end)
 }
 
+// A finished game leaves no dough in doubt when the shop opens.
+pub proof fn ends_baked_or_spoiled(game: Game) {
+  claim if game.turn() is none {
+    every batch in game.batches {
+      stage_at(batch, game.kitchen, slot_count)
+        == if has_a_plan(batch, game.kitchen) { Stage.baked } else { Stage.spoiled }
+    }
+  }
+}
+
 // The loaves that have come out of the oven by the start of this slot.
 pub fn loaves_by(game: Game, baker: Baker, slot: Int) -> Int {
-  // The count that the morning ends on is the game's score.
-  claim if slot == slot_count { result == game.loaves(baker) }
-
-  game.batches.sum(batch => if batch.baker == baker and stage_at(batch, slot) == :baked {
+  claim result == game.batches.sum(batch => if batch.baker == baker and is_done_by(batch, slot) {
     Int(batch.recipe.loaves)
   } else {
     0
   })
+
+  // The count that the morning ends on is the game's score.
+  claim if slot == slot_count { result == game.loaves(baker) }
+
+  game.batches.sum(
+    batch => if batch.baker == baker and stage_at(batch, game.kitchen, slot) == :baked {
+      Int(batch.recipe.loaves)
+    } else {
+      0
+    }
+  )
+}
+
+// The count starts at nothing, and never takes a loaf back.
+pub proof fn the_count_only_rises(game: Game, baker: Baker, slot: Int, later: Int) {
+  claim loaves_by(game, baker, 0) == 0
+  claim if slot <= later {
+    loaves_by(game, baker, slot) <= loaves_by(game, baker, later)
+  }
 }

@@ -42,7 +42,12 @@ pub view Batches(baker: Baker) {
 }
 
 view BatchFigure(batch: Batch, shelf: Point) {
-  live stage = if playback.has_begun { morning.stage_at(batch, playback.slot) } else { :unmixed }
+  live stage = if playback.has_begun {
+    morning.stage_at(batch, session.game.kitchen, playback.slot)
+  } else {
+    :unmixed
+  }
+
   live spot = match @stage {
     :working(task, booked) => staging.dough_spot(shelf, task.station, booked, playback.time)
     else => shelf
