@@ -28,9 +28,9 @@ pub fn open_round(
 }
 
 // It's blue's turn. The rye has to go into the oven from 4:10 to 4:30, for forty minutes, and the
-// pita can go in from 4:20 to 4:50.
+// pita can go in from 4:20 to 4:50. Neither the sourdough nor the soda bread has been started.
 pub fn open_standoff(rival: Rival? = none) -> BrowserTab {
-  open_round([:pita], [:rye, :soda], [(0, 1), (1, 0), (0, 6), (1, 4)], rival: rival)
+  open_round([:pita, :sourdough], [:rye, :soda], [(0, 1), (2, 0), (0, 6), (2, 4)], rival: rival)
 }
 
 pub fn prompt(tab: BrowserTab) -> List<Text> { tab.texts(css(".prompt strong, .prompt p")) }
@@ -41,8 +41,8 @@ pub fn label_of(tab: BrowserTab, selector: Str) -> Text? {
 }
 
 // Nothing is left to book. Blue's pita is in the oven from 4:30 to 4:40, which has spoiled the rye,
-// and red's soda bread is there from 5:00 to 5:30.
+// and red's soda bread is there from 5:00 to 5:30. Blue gave up the sourdough.
 pub fn open_finished(rival: Rival? = none) -> BrowserTab {
-  moves: List<(Size, Slot)> = [(0, 1), (1, 0), (0, 6), (1, 4), (0, 9), (2, 8), (2, 12)]
-  open_round([:pita], [:rye, :soda], moves, rival: rival)
+  moves: List<(Size, Slot)> = [(0, 1), (2, 0), (0, 6), (2, 4), (0, 9), (3, 8), (1, 22), (3, 12)]
+  open_round([:pita, :sourdough], [:rye, :soda], moves, rival: rival)
 }

@@ -37,7 +37,7 @@ test "the scene shows what's booked for the time on the slider" {
 
   tab.click("Skip")
   expect ["pita", "rye", "soda"].map(bread => tab.count(css("#batch-{bread} .loaf"))) == [2, 0, 4]
-  expect tab.attribute(css("#batch-pita"), "transform") == "translate(97 244)"
+  expect tab.attribute(css("#batch-pita"), "transform") == "translate(97 144)"
   expect tab.count(css(".baker-blue.is-glum, .baker-red.is-glad")) == 2
 }
 

@@ -13,7 +13,7 @@ test "the rival answers, and nothing can be booked while it thinks" {
 }
 
 test "the rival goes on alone once the person has nothing left" {
-  tab = open_round([:soda], [:rye], [(0, 22)], rival: :master)
+  tab = open_round([:soda], [:bagel], [(0, 22)], rival: :master)
   wait(10s)
   expect tab.count(css(".block.baker-red")) == 3
 }
@@ -29,7 +29,7 @@ test "Undo takes back a booking along with the rival's answer" {
 }
 
 test "between two people, Undo takes back one booking" {
-  tab = open_round([:pita], [:rye], [(0, 1), (1, 0)])
+  tab = open_round([:brioche], [:rye], [(0, 1), (1, 0)])
   tab.click("Undo")
   expect tab.count(css(".block")) == 1 and not tab.is_disabled("Rye")
 }
@@ -44,7 +44,7 @@ test "the game outlasts a reload, and the rival answers once though two tabs are
 }
 
 test "a saved round whose bookings overlap is set aside" {
-  tab = open_round([:bagel], [:rye], [(0, 0), (1, 1)])
+  tab = open_round([:brioche], [:rye], [(0, 0), (1, 1)])
   expect tab.count(css(".block")) == 0 and tab.is_visible("Sourdough")
 }
 

@@ -4,7 +4,7 @@ import ../pages { label_of, open_round, open_standoff }
 with test_tabs
 
 test "a row draws its bookings, and the rise between them" {
-  tab = open_round([:brioche], [:soda], [(0, 0), (1, 10), (0, 6)])
+  tab = open_round([:brioche], [:rye], [(0, 0), (1, 10), (0, 6)])
   expect label_of(tab, "#recipe-brioche .station-mixer .booked") == "Mix at 3:00–3:30"
   expect label_of(tab, "#recipe-brioche .station-bench .booked") == "Shape at 4:00–4:10"
   expect tab.attribute(css(".rise"), "style") == "left: 12.5%; width: 12.5%;"
