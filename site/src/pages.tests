@@ -1,7 +1,7 @@
 // Helpers for the page tests.
 import json
 import test_tabs { BrowserTab, css, open_tab }
-import ./rules/deal { Deal }
+import ./rules/deal { even_deal }
 import ./rules/game { Move }
 import ./rules/recipes { Bread }
 import ./rules/rival { Rival }
@@ -17,7 +17,7 @@ pub fn open_round(
 ) -> BrowserTab {
   round = Round {
     rival,
-    deal: Deal { blue, red },
+    deal: even_deal(blue, red) else panic("the page only loads an even deal"),
     moves: moves.map(((batch, start)) => Move { batch, start }),
   }
 

@@ -1,4 +1,5 @@
 // Deals each baker a list of recipes.
+import json { Json }
 import random { Rng }
 import ./recipes { Bread }
 
@@ -10,18 +11,51 @@ pub table Workload | label: Str     | recipes_each: Size {
   market           | "Market day"   | most_recipes
 }
 
-pub data Deal { blue: List<Bread>, red: List<Bread> }
+// These rules are also tested when a saved round is read, which is set aside if it breaks one.
+pub type Deal { pub readonly blue: List<Bread>, pub readonly red: List<Bread> }
   where 1 <= blue.size <= most_recipes and 1 <= red.size <= most_recipes
+  // No recipe is dealt twice, whether to one baker or to both.
+  claim has_no_repeats(@blue) and has_no_repeats(@red)
+  claim every bread in @blue { not @red.has(bread) }
+  // The two lists make the same number of loaves.
+  claim @blue.sum(bread => Int(bread.recipe().loaves))
+    == @red.sum(bread => Int(bread.recipe().loaves))
+
+pub Deal is Json
+
+fn has_no_repeats(breads: [Bread]) -> Bool {
+  every later in 0..breads.size {
+    every earlier in 0..later { breads[earlier] != breads[later] }
+  }
+}
 
 fn loaves_in(breads: [Bread]) -> Int { breads.sum(bread => Int(bread.recipe().loaves)) }
 
-// Two lists that share no recipe, and make the same number of loaves. Each has its largest first.
+// It's none if the lists break a rule of dealing.
+pub fn even_deal(blue: [Bread], red: [Bread]) -> Deal? {
+  claim if result is some(even) { even.blue == blue and even.red == red }
+
+  if not (1 <= blue.size <= most_recipes and 1 <= red.size <= most_recipes) { return none }
+  if not has_no_repeats(blue) or not has_no_repeats(red) { return none }
+  if blue.any(bread => red.has(bread)) or loaves_in(blue) != loaves_in(red) { return none }
+  Deal { blue, red }
+}
+
+pub fn Deal.swapped(self) -> Deal {
+  claim result.blue == @red and result.red == @blue
+
+  Deal { blue: @red, red: @blue }
+}
+
+// Each list has its largest batch first.
 pub fn deal(workload: Workload, edit rng: Rng) -> Deal {
+  claim result.blue.size == workload.recipes_each and result.red.size == workload.recipes_each
+
   count = workload.recipes_each
   loop {
     breads = rng.sample(Bread.all, 2 * count)
     blue = breads[..count].sorted_by(bread => -bread.recipe().loaves)
     red = breads[count..].sorted_by(bread => -bread.recipe().loaves)
-    if loaves_in(blue) == loaves_in(red) { return Deal { blue, red } }
+    if even_deal(blue, red) is some(even) { return even }
   }
 }

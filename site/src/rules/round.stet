@@ -48,5 +48,5 @@ pub fn Round.undone(self) -> Round? {
 
 // The same morning from the other side: each baker gets the other's list, and the other goes first.
 pub fn Round.swapped(self) -> Round {
-  Round { rival: @rival, deal: Deal { blue: @deal.red, red: @deal.blue }, first: @first.other() }
+  Round { rival: @rival, deal: @deal.swapped(), first: @first.other() }
 }

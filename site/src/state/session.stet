@@ -1,14 +1,15 @@
 // The round that's being played, which is kept in the browser, and the rival's part in it.
 import random
 import storage
-import ../rules/deal { Deal, Workload, deal }
+import ../rules/deal { Workload, deal, even_deal }
 import ../rules/game { Move }
 import ../rules/rival { Rival }
 import ../rules/round { Round, read_round }
 
 const first_round = Round {
   rival: :apprentice,
-  deal: Deal { blue: [:sourdough, :brioche, :pita], red: [:croissant, :rye, :pretzel] },
+  deal: even_deal([:sourdough, :brioche, :pita], [:croissant, :rye, :pretzel])
+    else panic("both lists make 16 loaves"),
 }
 
 // The rival needs far less, but a person needs time to see their own booking land.

@@ -56,3 +56,14 @@ test "the rival still answers when the round can't be saved" {
   wait(10s)
   expect pages.prompt(tab)[0] == "Your turn. The sourdough needs the bench for 20 minutes."
 }
+
+test "a saved round with two pitas against one is set aside, and a new one can be played" {
+  text = `{"deal":{"blue":["pita","pita"],"red":["pita"]},"first":"blue","moves":[]}`
+  tab = open_tab("/")
+  tab.store(:local, "round", text)
+  if each(false, true) { tab.reload() }
+  expect tab.texts(css(".baker-blue .title strong")) == ["Sourdough", "Brioche", "Pita"]
+  tab.click("Start at 3:00")
+  expect tab.count(css(".block:not(.trial)")) == 1
+  expect tab.stored(:local, "round.unread") == text
+}
