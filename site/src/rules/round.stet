@@ -3,7 +3,7 @@ import json { Json }
 import ./batch { Baker }
 import ./deal { Deal }
 import ./game { Game, Move }
-import ./outlook { Effect }
+import ./outlook { Effect, is_lost }
 import ./rival { Rival }
 
 // The rival plays red. If there's none, two people share the screen.
@@ -13,10 +13,29 @@ pub Round is Json
 // `effects` has what each move did, in order.
 pub data Replay { game: Game, effects: List<Effect> }
 
+spec fn are_still_lost(effects: [Effect], game: Game) -> Bool {
+  every effect in effects {
+    every position in effect.spoiled { is_lost(game, position) }
+  }
+}
+
 // It's none if one of the moves isn't allowed.
 pub fn Round.replay(self) -> Replay? {
+  claim if result is some(replay) { replay.effects.size == @moves.size }
+
+  // A batch that any move is said to have spoiled still has no plan, so its epitaph stays true.
+  claim if result is some(replay) { are_still_lost(replay.effects, replay.game) }
+
   var game = Game(@deal.blue, @deal.red, first: @first), effects = List<Effect>()
-  for move in @moves {
+  for count, move in @moves {
+    invariant effects.size == count and are_still_lost(effects, game)
+
+    prove every position: Size {
+      if is_lost(game, position) and game.after(move) is some(next) { is_lost(next, position) }
+    } by {
+      outlook.spoiled_for_good(game, move, position)
+    }
+
     effects.push(try outlook.effect_of(game, move))
     game.play(move) catch _ { return none }
   }
@@ -26,6 +45,8 @@ pub fn Round.replay(self) -> Replay? {
 
 // Saved text may have been changed by hand, so it only counts if it replays by the rules.
 pub fn read_round(text: Str) -> Round? {
+  claim if result is some(round) { round.replay() is not none }
+
   round = try json.try_decode<Round>(text)
   if round.replay() is none { return none }
   round
@@ -34,6 +55,10 @@ pub fn read_round(text: Str) -> Round? {
 // Makes a move that was chosen while looking at `seen`. It's dropped if the round has moved on
 // since then, as it may have in another tab, or if the rules don't allow it.
 pub fn Round.play(edit self, move: Move, seen: Round) {
+  spec is_taken = old (self == seen and @replay() is some(replay) and replay.game.is_legal(move))
+  claim @moves == if is_taken { old @moves + [move] } else { old @moves }
+  claim identical(self, Round { ..old self, moves: @moves })
+
   if self == seen and @replay() is some(replay) and replay.game.allows(move) { @moves.push(move) }
 }
 

@@ -1,3 +1,6 @@
+import random
+import ./deal { Workload }
+
 test "a move that was chosen for an earlier round is dropped, even if it's allowed now" {
   start = Round {
     rival: none,
@@ -32,4 +35,31 @@ test "a round that was saved before deals were checked reads back the same" {
     + `"red":["croissant","rye","pretzel"]},"first":"blue",`
     + `"moves":[{"batch":0,"start":0},{"batch":5,"start":7}]}`
   expect read_round(text).map(round => json.encode(round)) == text
+}
+
+test "through a random round, saving loses nothing and Undo goes back to a person's last turn" (
+  rival: Rival?,
+  first: Baker,
+  workload: Workload,
+  seed: u32,
+) {
+  var rng = random.new(seed)
+  var round = Round { rival, deal: deal.deal(workload, edit rng), first }
+  var game = Game(round.deal.blue, round.deal.red, first: first)
+  var before_person: Round? = none
+  while rng.choice(game.moves()) is some(move) {
+    seen = copy round
+    if rival is none or game.turn() == :blue { before_person = seen }
+    round.play(move, seen)
+    game.play(move)
+    expect round.replay()?.game == game
+    expect round.undone() == before_person
+    expect read_round(json.encode(round)) == round
+  }
+
+  // Each spoiled batch is blamed on just one move.
+  effects = round.replay()?.effects else panic("it has just been replayed")
+  for position, batch in game.batches {
+    expect effects.count(effect => effect.spoiled.has(position)) == Int(not batch.is_booked())
+  }
 }
