@@ -1,5 +1,6 @@
 import random
 import ./helpers { played }
+import ./model
 
 test "the bakers take turns, and each books only their own batches" {
   game = played([:rye], [:pita], [(0, 0)])
@@ -34,39 +35,9 @@ test "a baker may give up a batch, and is then skipped" {
   expect not game.kitchen.free(:mixer).has(23)
 }
 
-// A slow model, which looks at the bookings themselves and tries every way of finishing a batch.
-fn is_taken(game: Game, station: Station, slot: Int) -> Bool {
-  for batch in game.batches {
-    for i, start in batch.starts {
-      step = batch.recipe.steps[i]
-      if step.task.station == station and start <= slot < start + step.length { return true }
-    }
-  }
-
-  slot >= 24
-}
-
-fn all_plans(game: Game, batch: Batch, so_far: List<Int>) -> List<List<Int>> {
-  step = batch.recipe.steps.get(so_far.size) else return [so_far]
-  var plans = List<List<Int>>()
-  for start in 0..24 {
-    if so_far.last() is some(last) {
-      previous = batch.recipe.steps[so_far.size - 1]
-      rise = start - last - previous.length
-      if rise < previous.min_rise or rise > previous.max_rise { continue }
-    }
-
-    slots = List.filled_by(step.length, i => start + i)
-    if slots.any(slot => is_taken(game, step.task.station, slot)) { continue }
-    plans.append(all_plans(game, batch, so_far + [start]))
-  }
-
-  plans
-}
-
 fn expect_windows_match_model(game: Game) {
   for batch in game.batches {
-    plans = all_plans(game, batch, batch.starts.map(start => Int(start)))
+    plans = model.plans_of(game, batch)
     expect batch.is_spoiled(game.kitchen) == plans.is_empty()
     for index in batch.starts.size..batch.recipe.steps.size {
       window = batch.window(game.kitchen, index)

@@ -1,4 +1,6 @@
+import random
 import ./helpers { played }
+import ./model
 
 // The rye has to go into the oven at 7, 8 or 9, and the pita can go in from 8 to 11.
 fn standoff() -> Game {
@@ -39,4 +41,30 @@ test "every loaf is safe, in play or spoiled" {
   game = standoff().after(Move { batch: 0, start: 9 }) else panic("it's allowed")
   expect tally(game, :blue) == Tally { safe: 2, in_play: 0, spoiled: 0 }
   expect tally(game, :red) == Tally { safe: 0, in_play: 4, spoiled: 6 }
+}
+
+// By the slow model, the batch can still be finished, but one of its steps has lost a start.
+fn is_squeezed(batch: Batch, game: Game, next: Game) -> Bool {
+  left = model.plans_of(next, batch)
+  if left.is_empty() { return false }
+
+  all = model.plans_of(game, batch)
+  any index in 0..batch.recipe.steps.size {
+    Set.of(left.map(plan => plan[index])).size < Set.of(all.map(plan => plan[index])).size
+  }
+}
+
+test "through a random game, what a move squeezes matches a search of all the plans" (seed: u32) {
+  var rng = random.new(seed)
+  breads = rng.sample(Bread.all, 6)
+  var game = Game(breads[..3], breads[3..])
+  while rng.choice(game.moves()) is some(move) {
+    before = copy game
+    game.play(move)
+    effect = effect_of(before, move) else panic("it's allowed")
+    for position, batch in game.batches {
+      expect effect.squeezed.has(position)
+        == (batch.baker != before.turn() and is_squeezed(batch, before, game))
+    }
+  }
 }
