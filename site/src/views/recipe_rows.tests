@@ -11,6 +11,21 @@ test "a row draws its bookings, and the rise between them" {
   expect label_of(tab, ".latest") == "Brioche: shaping 4:00–4:10"
 }
 
+test "each kind of bar begins and ends where its times are" {
+  tab = open_round([:challah], [:croissant], [(0, 1), (1, 20), (0, 9)])
+  place = "left: 37.5%; width: 12.5%;"
+  expect tab.attribute(css("#recipe-challah .station-bench .booked"), "style") == place
+  expect tab.attribute(css(".equipment .station-bench .block"), "style") == place
+  expect tab.attribute(css(".rise"), "style") == "left: 12.5%; width: 25%;"
+
+  // The rye's bake has to fall between 4:30 and 5:30, and the pita's can start from 5:30.
+  pita = open_round([:pita, :soda], [:rye], [(0, 10), (2, 2), (0, 13), (2, 6)])
+  expect pita.attribute(css("#recipe-rye .window"), "style") == "left: 37.5%; width: 25%;"
+  expect pita.attribute(css(".opening:has(#start-15)"), "style")
+      ?.starts_with("left: 62.5%; width: 4.16")
+    == true
+}
+
 test "a window that a booking would close is left hatched" {
   tab = open_standoff()
   window = tab.attribute(css("#recipe-rye .window"), "style")
