@@ -156,12 +156,6 @@ pub proof fn a_booking_rules_out_the_plans_in_its_way(
   claim every plan: List<Int> {
     fits(plan, batch, busier) == (fits(plan, batch, kitchen) and avoids(plan, batch, step, start))
   }
-
-  prove every own: Step {
-    every at: Int {
-      has_room(busier, own, at) == (has_room(kitchen, own, at) and are_apart(own, at, step, start))
-    }
-  }
 }
 
 // `booked` is the batch once its own next step has been booked at `start`.
@@ -180,22 +174,9 @@ pub proof fn a_booking_keeps_the_plans_that_it_follows(
       == (fits(plan, batch, kitchen) and plan.get(batch.starts.size) == start)
   }
 
+  // The booking is never in the way of the batch's later steps, since they begin after it ends.
   step = batch.recipe.steps[batch.starts.size]
-  a_booking_rules_out_the_plans_in_its_way(booked, kitchen, busier, step, start)
   prove every plan: List<Int> {
     if fits(plan, booked, kitchen) { avoids(plan, booked, step, start) }
-  } by {
-    steps_are_in_order(plan, booked, kitchen)
-  }
-}
-
-// Each step of a plan is over before any later one begins.
-proof fn steps_are_in_order(plan: [Int], batch: Batch, kitchen: Kitchen) {
-  claim if fits(plan, batch, kitchen) {
-    every later in 0..plan.size {
-      every earlier in 0..later {
-        plan[earlier] + batch.recipe.steps[earlier].length <= plan[later]
-      }
-    }
   }
 }

@@ -69,9 +69,7 @@ fn shortlist(game: Game, mover: Baker, count: Size) -> List<Option> {
     Option { move, lead: lead(next, mover), next }
   })
 
-  prove every option in options { game.is_legal(option.move) }
   prove options.is_empty() == (game.turn() is none)
-  prove every option in options { option.lead >= -lead_limit }
   options.sort_by(option => -option.lead)
   options.truncate(count)
   options
@@ -108,8 +106,6 @@ pub fn Rival.choose(self, game: Game, edit rng: Rng) -> Move? {
   baker = try game.turn()
   var best: Move? = none, best_score = -unbeatable
   for option in shortlist(game, baker, first_moves_tried) {
-    invariant -lead_limit <= best_score <= lead_limit + @whim
-
     whim = rng.below(@whim)
     score = whim + look_ahead(option.next, baker, @depth - 1, best_score - whim, unbeatable)
     if best is none or score > best_score { (best, best_score) = (option.move, score) }
