@@ -24,6 +24,8 @@ pub type Deal { pub readonly blue: List<Bread>, pub readonly red: List<Bread> }
 pub Deal is Json
 
 fn has_no_repeats(breads: [Bread]) -> Bool {
+  claim result == breads.all_distinct(bread => bread)
+
   every later in 0..breads.size {
     every earlier in 0..later { breads[earlier] != breads[later] }
   }
