@@ -67,3 +67,20 @@ test "a saved round with two pitas against one is set aside, and a new one can b
   expect tab.count(css(".block:not(.trial)")) == 1
   expect tab.stored(:local, "round.unread") == text
 }
+
+const other_tabs_round = `{"deal":{"blue":["brioche"],"red":["rye"]},"first":"blue",`
+  + `"moves":[{"batch":0,"start":0},{"batch":1,"start":5}]}`
+
+// A tab that's frozen, or in the back/forward cache, doesn't hear what the others save.
+test "a tab that has fallen behind shows the newer game, and doesn't erase it" {
+  tab = pages.open_finished()
+  tab.click("Run the morning")
+  tab.click("Skip")
+  tab.store(:local, "round", other_tabs_round, is_heard: false)
+
+  button = each("Undo", "Swap lists", "Deal the recipes")
+  if button == "Deal the recipes" { tab.click("Play again") }
+  tab.click(button)
+  expect tab.stored(:local, "round") == other_tabs_round
+  expect tab.count(css(".block")) == 2
+}
