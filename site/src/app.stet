@@ -14,6 +14,9 @@ import ./views/recipe_rows { RecipeRows }
 import ./views/track { Playhead }
 import ./views/verdict { Verdict }
 
+// Nothing is saved except by a function that first checks that this tab has seen the saved round.
+claim never uses Storage.set except [session.book]
+
 type Dialog = new_morning | help
 
 var dialog: Dialog? = none
