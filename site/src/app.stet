@@ -15,7 +15,7 @@ import ./views/track { Playhead }
 import ./views/verdict { Verdict }
 
 // Nothing is saved except by a function that first checks that this tab has seen the saved round.
-claim never uses Storage.set except [session.book]
+claim never uses Storage.set except [session.book, session.replace_round]
 
 type Dialog = new_morning | help
 

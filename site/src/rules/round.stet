@@ -62,6 +62,17 @@ pub fn Round.play(edit self, move: Move, seen: Round) {
   if self == seen and @replay() is some(replay) and replay.game.allows(move) { @moves.push(move) }
 }
 
+// Gives way to `next`, which was chosen while looking at `seen`. If the round has moved on since
+// then, it's kept as it is, so that nobody erases a game that they haven't seen.
+pub fn Round.replace(edit self, next: Round, seen: Round) -> Bool {
+  claim result == (old self == seen)
+  claim self == if result { next } else { old self }
+
+  if self != seen { return false }
+  self = next
+  true
+}
+
 pub fn Round.is_person(self, baker: Baker) -> Bool { baker == :blue or @rival is none }
 
 // The round as it was before the last move that a person made, or none if they've made none.

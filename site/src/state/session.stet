@@ -30,16 +30,23 @@ pub fn book(move: Move) {
   @saved.change(it => it.play(move, seen))
 }
 
+// Returns false if another tab has saved a round that this one missed. That round then shows here.
+fn replace_round(next: Round) -> Bool {
+  seen = copy @round
+  @saved.change(it => it.replace(next, seen))
+}
+
 pub fn undo() {
-  if @round.undone() is some(earlier) { @saved.set(earlier) }
+  if @round.undone() is some(earlier) { _ = replace_round(earlier) }
 }
 
-pub fn start(rival: Rival?, workload: Workload) {
+// Returns false if it finds a newer round, as `replace_round` does.
+pub fn start(rival: Rival?, workload: Workload) -> Bool {
   var rng = fresh_rng()
-  @saved.set(Round { rival, deal: deal(workload, edit rng) })
+  replace_round(Round { rival, deal: deal(workload, edit rng) })
 }
 
-pub fn swap_lists() { @saved.set(@round.swapped()) }
+pub fn swap_lists() { _ = replace_round(@round.swapped()) }
 
 fn fresh_rng() -> random.Rng { random.new(Random.bytes(8).load_le64(0)) }
 

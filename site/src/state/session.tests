@@ -84,3 +84,25 @@ test "a tab that has fallen behind shows the newer game, and doesn't erase it" {
   expect tab.stored(:local, "round") == other_tabs_round
   expect tab.count(css(".block")) == 2
 }
+
+test "a new morning asks again before it ends a game from another tab" {
+  tab = open_tab("/")
+  tab.store(:local, "round", other_tabs_round, is_heard: false)
+  tab.click("New morning")
+  tab.click("Deal the recipes")
+  expect tab.is_visible("There’s a newer game from another tab. Deal again to end it.")
+  tab.click("Deal the recipes")
+  expect tab.count(css("dialog, .block")) == 0 and tab.count(css(".recipe")) == 6
+}
+
+test "Undo and a new morning still work when the round can't be saved" {
+  tab = open_tab("/")
+  tab.set_storage_full(true)
+  tab.click("Start at 3:00")
+  expect tab.count(css(".block")) == 1
+
+  button = each("Undo", "Deal the recipes")
+  if button == "Deal the recipes" { tab.click("New morning") }
+  tab.click(button)
+  expect tab.count(css("dialog, .block")) == 0
+}

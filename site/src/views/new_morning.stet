@@ -15,10 +15,10 @@ pub view NewMorning(on.close) {
   var rival = session.round.rival
   var workload = Workload.all.first_where(it => it.recipes_each == session.round.deal.blue.size)
     else Workload.quiet
+  var was_behind = false
 
   fn start() {
-    session.start(@rival, @workload)
-    on.close()
+    if session.start(@rival, @workload) { on.close() } else { @was_behind = true }
   }
 
   <dialog.Dialog class="wide-dialog" aria-label="A new morning" on.close={on.close()}>
@@ -49,7 +49,9 @@ pub view NewMorning(on.close) {
           }
         </div>
       </fieldset>
-      if session.can_undo and session.turn is not none {
+      if @was_behind {
+        <small role="alert">"There’s a newer game from another tab. Deal again to end it."</small>
+      } else if session.can_undo and session.turn is not none {
         <small>"This ends the game you’re in."</small>
       }
       <footer>
