@@ -40,3 +40,11 @@ test "Enter never books anything but the start that's shown" {
   tab.press("enter")
   expect label_of(tab, ".block:not(.trial)") == "Brioche: mixing 4:00–4:30"
 }
+
+test "Space books the start that's shown, though another has the focus" {
+  tab = open_tab("/")
+  tab.press("right")
+  tab.hover("Start at 4:00")
+  tab.press("space")
+  expect label_of(tab, ".block:not(.trial)") == "Sourdough: mixing 4:00–4:20"
+}
