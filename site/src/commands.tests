@@ -1,4 +1,4 @@
-import test_tabs { css, open_tab }
+import test_tabs { BrowserTab, css, open_tab }
 import ./pages { label_of, open_standoff, prompt }
 
 with test_tabs
@@ -47,4 +47,34 @@ test "Space books the start that's shown, though another has the focus" {
   tab.hover("Start at 4:00")
   tab.press("space")
   expect label_of(tab, ".block:not(.trial)") == "Sourdough: mixing 4:00–4:20"
+}
+
+type Gesture = earlier | later | next_recipe | focus | point_early | point_late | point_away
+
+fn make(tab: BrowserTab, gesture: Gesture) {
+  match gesture {
+    :earlier => tab.press("left")
+    :later => tab.press("right")
+    :next_recipe => tab.press("n")
+    :focus => tab.focus("Start at 3:30")
+    :point_early => tab.hover("Start at 3:00")
+    :point_late => tab.hover("Start at 6:30, spoiling the batch")
+    :point_away => tab.hover("Undo")
+  }
+}
+
+test "however a start was reached, a key books just what's shown" (gestures: [Gesture; 4]) {
+  set_time_limit(120s)
+  tab = open_tab("/")
+  tab.press("right")
+  for gesture in gestures { make(tab, gesture) }
+
+  is_on_a_start = tab.count(css(".opening button:focus")) == 1
+  shown = if tab.count(css(".trial")) == 1 { label_of(tab, ".trial") } else { none }
+  tab.press(each("enter", "space", "shift+enter", "shift+space"))
+  if is_on_a_start and shown is not none {
+    expect label_of(tab, ".block:not(.trial)") == shown
+  } else {
+    expect tab.count(css(".block:not(.trial)")) == 0
+  }
 }
