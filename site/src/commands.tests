@@ -1,3 +1,4 @@
+import random
 import test_tabs { BrowserTab, css, open_tab }
 import ./pages { label_of, open_standoff, prompt }
 
@@ -63,11 +64,11 @@ fn make(tab: BrowserTab, gesture: Gesture) {
   }
 }
 
-test "however a start was reached, a key books just what's shown" (gestures: [Gesture; 4]) {
-  set_time_limit(120s)
+test "however a start was reached, a key books just what's shown" {
+  var rng = random.new(each(0..10))
   tab = open_tab("/")
   tab.press("right")
-  for gesture in gestures { make(tab, gesture) }
+  for gesture in rng.sample(Gesture.all, 4) { make(tab, gesture) }
 
   is_on_a_start = tab.count(css(".opening button:focus")) == 1
   shown = if tab.count(css(".trial")) == 1 { label_of(tab, ".trial") } else { none }

@@ -89,7 +89,7 @@ view StartButton(start: Slot, is_doomed: Bool) {
     @is_touched = false
   }
 
-  // The pointer may be trying another start than the one with the focus. Enter books what's shown.
+  // The pointer may be trying another start than the one with the focus. A key books what's shown.
   fn book_shown(key: KeyEvent) {
     key.prevent_default()
     if aim.trial is none { aim.try_start(start) } else { aim.confirm() }
@@ -106,7 +106,7 @@ view StartButton(start: Slot, is_doomed: Bool) {
     on.pointerleave={if not event.touch { aim.clear() }}
     on.pointerdown={@is_touched = event.touch}
     on.focus={aim.try_start(start)}
-    on.keydown.enter={book_shown(event)}
+    on.keydown={if event.key is "Enter" | " " { book_shown(event) }}
     on.click={press()}
   >
     if is_doomed { "×" } else { "+" }
