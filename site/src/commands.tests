@@ -1,5 +1,5 @@
 import random
-import test_tabs { BrowserTab, css, open_tab }
+import test_tabs { BrowserTab, css, open_tab, wait }
 import ./pages { label_of, open_standoff, prompt }
 
 with test_tabs
@@ -78,4 +78,13 @@ test "however a start was reached, a key books just what's shown" {
   } else {
     expect tab.count(css(".block:not(.trial)")) == 0
   }
+}
+
+test "a pointer that's resting on a × doesn't take the place of a hint" {
+  tab = pages.open_round([:pita, :sourdough], [:rye, :soda], [])
+  tab.click(each("Pita", "Sourdough"))
+  tab.point_at("Start at 6:20, spoiling the batch", 10.0, 10.0)
+  tab.press("h")
+  wait(100ms)
+  expect tab.count(css(".trial")) == 1 and not prompt(tab)[0].contains("6:20–")
 }
