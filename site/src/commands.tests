@@ -88,3 +88,21 @@ test "a pointer that's resting on a × doesn't take the place of a hint" {
   wait(100ms)
   expect tab.count(css(".trial")) == 1 and not prompt(tab)[0].contains("6:20–")
 }
+
+// The window is short, so the keys scroll the timeline under the pointer as well as changing it.
+test "the keys do the same wherever the pointer is resting" {
+  set_time_limit(120s)
+  var rng = random.new(each(0..4))
+  plain = open_tab("/", browser: "plain")
+  pointed = open_tab("/", browser: "pointed")
+  for tab in [plain, pointed] { tab.resize(1280, 540) }
+
+  pointed.point_at(css("#start-{rng.below(22)}"), 10.0, 10.0)
+  keys = ["n", "right", "right", "left", "pagedown", "pageup"]
+  for key in ["n", "right"] + rng.sample(keys, 6) + rng.sample(keys, 6) {
+    for tab in [plain, pointed] { tab.press(key) }
+
+    wait(200ms)
+    expect prompt(pointed) == prompt(plain)
+  }
+}
