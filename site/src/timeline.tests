@@ -75,7 +75,6 @@ test "through a whole game, the bars and the buttons match a search of all the p
     expect_labels(tab, ".station-{step.task.station.name} .opening button", buttons)
 
     tab.click(button_for(game, move))
-    tab.hover("Undo")  // Otherwise the pointer may be left trying the next baker's start.
     game.play(move)
     expect tab.count(css(".block")) == game.batches.sum(batch => Int(batch.starts.size))
     for batch in game.batches { expect_batch_is_drawn(tab, game, batch) }

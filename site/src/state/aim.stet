@@ -6,6 +6,7 @@ import ./session
 
 var picked: Size? = none
 var tried: Move? = none
+var is_pointed_at = false
 
 live moves: List<Move> = if session.is_persons_turn { session.game.moves() } else { [] }
 
@@ -42,7 +43,7 @@ task forget_trial {
   clear()
 }
 
-pub fn clear() { @tried = none }
+fn clear() { @tried = none }
 
 pub fn pick(position: Size) {
   @picked = position
@@ -64,6 +65,17 @@ pub fn take_hint() {
 pub fn try_start(start: Slot) {
   position = @batch else return
   @tried = Move { batch: position, start }
+  @is_pointed_at = false
+}
+
+pub fn point_at(start: Slot) {
+  try_start(start)
+  @is_pointed_at = true
+}
+
+// A start that was chosen in some other way stays when the pointer leaves.
+pub fn point_away() {
+  if @is_pointed_at { clear() }
 }
 
 pub type Direction = earlier | later

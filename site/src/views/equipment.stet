@@ -79,7 +79,8 @@ view Openings(position: Size, station: Station) {
 }
 
 // A mouse tries a start by pointing, and books it by clicking. A finger can't point, so its tap
-// only tries the start.
+// only tries the start. Pointing takes a move, since a resting pointer also enters any button that
+// appears or scrolls under it.
 view StartButton(start: Slot, is_doomed: Bool) {
   var is_touched = false
 
@@ -102,8 +103,8 @@ view StartButton(start: Slot, is_doomed: Bool) {
     class="plain"
     class.doomed={is_doomed}
     aria-label="Start at {clock_time(start)}{warning}"
-    on.pointerenter={if not event.touch { aim.try_start(start) }}
-    on.pointerleave={if not event.touch { aim.clear() }}
+    on.pointermove={if not event.touch { aim.point_at(start) }}
+    on.pointerleave={if not event.touch { aim.point_away() }}
     on.pointerdown={@is_touched = event.touch}
     on.focus={aim.try_start(start)}
     on.keydown={if event.key is "Enter" | " " { book_shown(event) }}
