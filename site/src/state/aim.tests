@@ -78,3 +78,11 @@ test "a tap only tries a start, until Book it is tapped" {
   tab.tap("Book it")
   expect label_of(tab, ".block:not(.trial)") == "Sourdough: mixing 3:30–3:50"
 }
+
+test "a hint doesn't declare a batch spoiled, or safe, before it's booked" {
+  tab = open_standoff(rival: :baker)
+  tab.click("Hint")
+  expect tab.texts(css(".standing")) == ["Would be safe", "Would spoil"]
+  tab.click("Book it")
+  expect tab.texts(css(".standing")) == ["Safe", "Spoiled"]
+}
