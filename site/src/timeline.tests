@@ -55,6 +55,20 @@ fn expect_batch_is_drawn(tab: BrowserTab, game: Game, batch: Batch) {
   expect_labels(tab, "{row} .booked", booked)
 }
 
+// While a move is only being tried, "Spoiled" and "Safe" still go by what's booked.
+fn expect_badges_while_trying(tab: BrowserTab, game: Game, move: Move) {
+  next = game.after(move) else panic("it's allowed")
+  for position, batch in game.batches {
+    badge = tab.texts(css("#recipe-{batch.recipe.bread.name} .standing")).first()
+    later = next.batches[position]
+    fits = not model.plans_of(game, batch).is_empty()
+    expect (badge == "Spoiled") == not fits
+    expect (badge == "Safe") == batch.is_booked()
+    expect (badge == "Would spoil") == (fits and model.plans_of(next, later).is_empty())
+    expect (badge == "Would be safe") == (later.is_booked() and not batch.is_booked())
+  }
+}
+
 fn button_for(game: Game, move: Move) -> Text {
   batch = game.batches[move.batch]
   can_finish = model.plans_of(game, batch).any(plan => plan[batch.starts.size] == move.start)
@@ -73,6 +87,9 @@ test "through a whole game, the bars and the buttons match a search of all the p
     buttons = game.moves().filter(it => it.batch == move.batch).map(it => button_for(game, it))
     expect tab.count(css(".opening")) == buttons.size
     expect_labels(tab, ".station-{step.task.station.name} .opening button", buttons)
+
+    tab.hover(button_for(game, move))
+    expect_badges_while_trying(tab, game, move)
 
     tab.click(button_for(game, move))
     game.play(move)
