@@ -16,7 +16,7 @@
   --alarm: #b3261e;
 
   /* The width of the names down the left of the timeline. */
-  --label-width: 18.5rem;
+  --label-width: 19rem;
 }
 
 html, body, .bakery { background: var(--night); }

@@ -1,7 +1,7 @@
 // The sentences that the page says about a round.
 import ./rules/batch { Baker, Batch }
 import ./rules/game { Game }
-import ./rules/outlook { Booking, Effect }
+import ./rules/outlook { Booking, Effect, Status }
 import ./rules/round { Round }
 import ./rules/slots { slot_minutes }
 
@@ -92,6 +92,16 @@ pub fn advice(game: Game, baker: Baker) -> Text {
   }
 
   "The pale bars show where each step still fits. Keep yours wide."
+}
+
+// A batch's badge, by how it stands and how it would if the start that's being tried were booked.
+pub table badge(now: Status, if_booked: Status) -> Str? {
+  :safe    | _        => "Safe"
+  :spoiled | _        => "Spoiled"
+  _        | :safe    => "Would be safe"
+  _        | :spoiled => "Would spoil"
+  _        | :at_risk => "At risk"
+  _        | :open    => none
 }
 
 // Which booking spoiled this batch. It's none if the batch isn't spoiled.

@@ -148,12 +148,7 @@ fn window_slots(batch: Batch, kitchen: Kitchen, index: Int) -> Slots {
 }
 
 // A batch is at risk if the other baker could spoil it with one booking.
-pub table Status | label: Str {
-  open           | "Open"
-  at_risk        | "At risk"
-  safe           | "Safe"
-  spoiled        | "Spoiled"
-}
+pub type Status = open | at_risk | safe | spoiled
 
 pub fn status(game: Game, position: Size) -> Status {
   require position < game.batches.size

@@ -21,7 +21,7 @@ test "pointing at a start shows what it would do, and books nothing" {
 
   tab.hover("Start at 4:30")
   expect prompt(tab)[1] == "That spoils Odile’s rye (6 loaves)."
-  expect tab.texts(css("#recipe-rye .standing")) == ["Spoiled"]
+  expect tab.texts(css("#recipe-rye .standing")) == ["Would spoil"]
 
   tab.hover("Undo")
   expect tab.texts(css("#recipe-rye .standing")) == ["At risk"]

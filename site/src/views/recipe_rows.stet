@@ -22,6 +22,7 @@ view RecipeRow(position: Size) {
   batch = session.game.batches.get(position) else return
   recipe = batch.recipe
   status = outlook.status(aim.shown_game, position)
+  badge = words.badge(outlook.status(session.game, position), status)
 
   <div
     id="recipe-{recipe.bread.name}"
@@ -41,7 +42,7 @@ view RecipeRow(position: Size) {
       <div class="title">
         <strong>{recipe.bread.label}</strong>
         <span class="yield">"{recipe.loaves} loaves"</span>
-        if status != :open { <span class="standing">{status.label}</span> }
+        if badge is some(label) { <span class="standing">{label}</span> }
       </div>
       <Method recipe={recipe}/>
     </div>

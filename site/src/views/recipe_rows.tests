@@ -38,3 +38,10 @@ test "the timeline is marked every half hour" {
   expect open_standoff().texts(css(".hours span")).join(" ")
     == "3:00 3:30 4:00 4:30 5:00 5:30 6:00 6:30"
 }
+
+test "the longest badge fits beside the longest name" {
+  tab = open_round([:soda], [:bagel], [(0, 0), (1, 2)])
+  tab.click("Later")
+  expect tab.texts(css("#recipe-soda .standing")) == ["Would be safe"]
+  expect not tab.overflows_horizontally(css("#recipe-soda .about"))
+}
