@@ -106,3 +106,18 @@ test "the keys do the same wherever the pointer is resting" {
     expect prompt(pointed) == prompt(plain)
   }
 }
+
+fn open_market_day() -> BrowserTab {
+  pages.open_round(
+    [:croissant, :challah, :ciabatta, :soda, :pretzel],
+    [:sourdough, :rye, :baguette, :bagel, :focaccia],
+    [],
+  )
+}
+
+test "in a narrow window, the start that a key tries isn't hidden behind the prompt" {
+  tab = open_market_day()
+  tab.resize(740, 760)
+  tab.press("right")
+  expect not tab.bounding_box(css(".trial")).overlaps(tab.bounding_box(css(".prompt")))
+}
