@@ -121,3 +121,18 @@ test "in a narrow window, the start that a key tries isn't hidden behind the pro
   tab.press("right")
   expect not tab.bounding_box(css(".trial")).overlaps(tab.bounding_box(css(".prompt")))
 }
+
+test "whatever the window and its scroll, the keys bring the focus clear of the prompt" {
+  set_time_limit(120s)
+  (width, height) = each((360, 640), (740, 400), (1280, 360))
+  tab = open_market_day()
+  tab.resize(width, height)
+  for distance in 0..=800 by 50 {
+    tab.scroll_by(css(".prompt"), 0.0, -2000.0)
+    tab.scroll_by(css(".masthead"), 0.0, F64(distance))
+    tab.press("right")
+    focus = tab.bounding_box(css(":focus"))
+    expect 0.0 <= focus.y and focus.y + focus.height <= F64(height)
+    expect not focus.overlaps(tab.bounding_box(css(".prompt")))
+  }
+}
