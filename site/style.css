@@ -100,6 +100,9 @@ h2 { font-family: var(--font-heading); }
   padding-right: 0.75rem;
 }
 
+/* The prompt sticks to an edge of the window, so the focus has to scroll clear of it. */
+.timeline-row button { scroll-margin-block: 4rem 0.5rem; }
+
 /* A track is ruled into 24 slots, with a darker line at each hour. */
 .track {
   position: relative;
@@ -132,6 +135,7 @@ h2 { font-family: var(--font-heading); }
   .prompt p { font-size: 0.8rem; }
   .prompt .primary { flex: 1; }
   .timeline-row { grid-template-columns: minmax(0, 1fr); padding: 0 0.5rem; }
+  .timeline-row button { scroll-margin-block: 0.5rem 9rem; }
   .bakery { padding: 0.4rem 0.4rem 0.6rem; }
   .masthead h1 { font-size: 1.15rem; }
   .masthead button { padding-inline: 0.55rem; }
