@@ -15,10 +15,28 @@ spec fn is_done_by(batch: Batch, slot: Int) -> Bool {
   }
 }
 
+// The shop has opened, or the dough has had its longest rise since its last booked step.
+spec fn is_overdue(batch: Batch, slot: Int) -> Bool {
+  slot >= slot_count or any index, start in batch.starts {
+    step = batch.recipe.steps[index]
+    index == batch.starts.size - 1 and slot - (start + step.length) >= step.max_rise
+  }
+}
+
 // How a batch stands during this slot. `slot_count` stands for the time after the shop has opened.
 pub fn stage_at(batch: Batch, kitchen: Kitchen, slot: Int) -> Stage {
   // A batch is only shown spoiled if no plan fits it.
   claim if result == :spoiled { not has_a_plan(batch, kitchen) }
+
+  // Such a batch spoils when its time runs out, and no sooner.
+  claim if not has_a_plan(batch, kitchen) and result is not :working(_, _) {
+    (result == :spoiled) == is_overdue(batch, slot)
+  }
+
+  // It's flour until its first booking.
+  claim if result != :spoiled {
+    (result == :unmixed) == every start in batch.starts { slot < start }
+  }
 
   // It's worked on at just the times that it's booked for, and is baked once those are all over.
   claim every index, start in batch.starts {
