@@ -19,8 +19,20 @@ spec fn are_still_lost(effects: [Effect], game: Game) -> Bool {
   }
 }
 
+// The game after the first `count` moves, or none if one of those isn't allowed.
+spec fn Round.game_after(self, count: Int) -> Game? {
+  require 0 <= count <= @moves.size
+  decreases count
+
+  if count == 0 { return Game(@deal.blue, @deal.red, first: @first) }
+  (try @game_after(count - 1)).after(@moves[count - 1])
+}
+
+spec fn Round.replays(self) -> Bool { @game_after(@moves.size) is not none }
+
 // It's none if one of the moves isn't allowed.
 pub fn Round.replay(self) -> Replay? {
+  claim identical(result?.game, @game_after(@moves.size))
   claim if result is some(replay) { replay.effects.size == @moves.size }
 
   // A batch that any move is said to have spoiled still has no plan, so its epitaph stays true.
@@ -29,7 +41,9 @@ pub fn Round.replay(self) -> Replay? {
   var game = Game(@deal.blue, @deal.red, first: @first), effects = List<Effect>()
   for count, move in @moves {
     invariant effects.size == count and are_still_lost(effects, game)
+    invariant identical(some(game), @game_after(count))
 
+    proof a_refused_move_ends_the_replay(self, count + 1, @moves.size)
     prove every position: Size {
       if is_lost(game, position) and game.after(move) is some(next) { is_lost(next, position) }
     } by {
@@ -43,9 +57,30 @@ pub fn Round.replay(self) -> Replay? {
   Replay { game, effects }
 }
 
+proof fn a_refused_move_ends_the_replay(round: Round, count: Int, later: Int) {
+  require 0 <= count <= later <= round.moves.size
+  claim if round.game_after(count) is none { round.game_after(later) is none }
+  decreases later
+
+  if later > count { a_refused_move_ends_the_replay(round, count, later - 1) }
+}
+
+proof fn later_moves_make_no_difference(one: Round, other: Round, count: Int) {
+  require identical(one.deal, other.deal) and one.first == other.first
+  require 0 <= count <= min(one.moves.size, other.moves.size)
+  require every i in 0..count { one.moves[i] == other.moves[i] }
+  claim identical(one.game_after(count), other.game_after(count))
+  decreases count
+
+  if count > 0 { later_moves_make_no_difference(one, other, count - 1) }
+}
+
 // Saved text may have been changed by hand, so it only counts if it replays by the rules.
 pub fn read_round(text: Str) -> Round? {
   claim if result is some(round) { round.replay() is not none }
+
+  // No round that keeps the rules is turned away, or comes back changed.
+  claim if json.try_decode<Round>(text) is some(saved) and saved.replays() { result == saved }
 
   round = try json.try_decode<Round>(text)
   if round.replay() is none { return none }
@@ -58,8 +93,10 @@ pub fn Round.play(edit self, move: Move, seen: Round) {
   spec is_taken = old (self == seen and @replay() is some(replay) and replay.game.is_legal(move))
   claim @moves == if is_taken { old @moves + [move] } else { old @moves }
   claim identical(self, Round { ..old self, moves: @moves })
+  claim if old @replays() { @replays() }
 
   if self == seen and @replay() is some(replay) and replay.game.allows(move) { @moves.push(move) }
+  proof later_moves_make_no_difference(old self, self, old @moves.size)
 }
 
 // Gives way to `next`, which was chosen while looking at `seen`. If the round has moved on since
@@ -77,9 +114,19 @@ pub fn Round.is_person(self, baker: Baker) -> Bool { baker == :blue or @rival is
 
 // The round as it was before the last move that a person made, or none if they've made none.
 pub fn Round.undone(self) -> Round? {
+  claim if result is some(earlier) {
+    earlier.moves.size < @moves.size
+      and earlier == Round { ..self, moves: @moves[..earlier.moves.size] }
+      and earlier.replays()
+  }
+
   replay = try @replay()
   last = try replay.effects.find_last_where(effect => @is_person(effect.booking.baker))
-  Round { ..self, moves: @moves[..last] }
+  earlier = Round { ..self, moves: @moves[..last] }
+  proof a_refused_move_ends_the_replay(self, last, @moves.size)
+  proof later_moves_make_no_difference(self, earlier, last)
+
+  earlier
 }
 
 // The same morning from the other side: each baker gets the other's list, and the other goes first.
