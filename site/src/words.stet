@@ -43,7 +43,7 @@ fn losses(round: Round, game: Game, spoiled: [Size]) -> Text {
 }
 
 pub fn instruction(round: Round, batch: Batch) -> Text {
-  step = batch.next_step() else return ""
+  step = batch.next_step() else panic("the batch in hand has a step to book")
   owner = if is_you(round, batch.baker) { "Your" } else { whose(round, batch.baker) }
   minutes = step.length * slot_minutes
   "{owner} turn. The {bread_of(batch)} needs the {step.task.station.name} for {minutes} minutes."
