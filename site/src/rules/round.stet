@@ -65,16 +65,6 @@ proof fn a_refused_move_ends_the_replay(round: Round, count: Int, later: Int) {
   if later > count { a_refused_move_ends_the_replay(round, count, later - 1) }
 }
 
-proof fn later_moves_make_no_difference(one: Round, other: Round, count: Int) {
-  require identical(one.deal, other.deal) and one.first == other.first
-  require 0 <= count <= min(one.moves.size, other.moves.size)
-  require every i in 0..count { one.moves[i] == other.moves[i] }
-  claim identical(one.game_after(count), other.game_after(count))
-  decreases count
-
-  if count > 0 { later_moves_make_no_difference(one, other, count - 1) }
-}
-
 // Saved text may have been changed by hand, so it only counts if it replays by the rules.
 pub fn read_round(text: Str) -> Round? {
   claim if result is some(round) { round.replay() is not none }
@@ -96,7 +86,6 @@ pub fn Round.play(edit self, move: Move, seen: Round) {
   claim if old @replays() { @replays() }
 
   if self == seen and @replay() is some(replay) and replay.game.allows(move) { @moves.push(move) }
-  proof later_moves_make_no_difference(old self, self, old @moves.size)
 }
 
 // Gives way to `next`, which was chosen while looking at `seen`. If the round has moved on since
@@ -124,7 +113,6 @@ pub fn Round.undone(self) -> Round? {
   last = try replay.effects.find_last_where(effect => @is_person(effect.booking.baker))
   earlier = Round { ..self, moves: @moves[..last] }
   proof a_refused_move_ends_the_replay(self, last, @moves.size)
-  proof later_moves_make_no_difference(self, earlier, last)
 
   earlier
 }
