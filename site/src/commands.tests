@@ -136,3 +136,16 @@ test "whatever the window and its scroll, the keys bring the focus clear of the 
     expect not focus.overlaps(tab.bounding_box(css(".prompt")))
   }
 }
+
+test "holding U takes back one booking, and another press takes back another" {
+  tab = pages.open_close_finish()
+  tab.key_down("u")
+  for _ in 0..20 { tab.key_repeat("u") }
+  tab.key_up("u")
+  expect tab.count(css(".block")) == 10
+  expect label_of(tab, ".latest") == "Croissant: shaping 6:00–6:20"
+
+  tab.press("u")
+  expect tab.count(css(".block")) == 9
+  expect label_of(tab, ".latest") == "Brioche: mixing 5:30–6:00"
+}

@@ -6,7 +6,7 @@ import ./rules/game { Move }
 import ./rules/recipes { Bread }
 import ./rules/rival { Rival }
 import ./rules/round { Round }
-import ./rules/slots { Slot }
+import ./rules/slots { Slot, Slots, clock_time }
 
 // Opens the page on a saved round. Each move is a batch and a start.
 pub fn open_round(
@@ -45,4 +45,28 @@ pub fn label_of(tab: BrowserTab, selector: Str) -> Text? {
 pub fn open_finished(rival: Rival? = none) -> BrowserTab {
   moves: List<(Size, Slot)> = [(0, 1), (2, 0), (0, 6), (2, 4), (0, 9), (3, 8), (1, 22), (3, 12)]
   open_round([:pita, :sourdough], [:rye, :soda], moves, rival: rival)
+}
+
+// Two people have the first round's lists. A booking such as "rye 4:10" is of that bread's next step.
+pub fn open_after(bookings: [Text]) -> BrowserTab {
+  breads: List<Bread> = [:sourdough, :brioche, :pita, :croissant, :rye, :pretzel]
+  var moves = List<(Size, Slot)>()
+  for booking in bookings {
+    (name, time) = booking.cut(' ')
+    batch = breads.find_where(bread => bread.name == name) else panic("no bread in {booking}")
+    start = Slots.whole_morning().list().first_where(slot => time == clock_time(slot))
+      else panic("no time in {booking}")
+    moves.push((batch, start))
+  }
+
+  open_round(breads[..3], breads[3..], moves)
+}
+
+// Nothing is left to book. Blue's sourdough makes 8 loaves, and Red's croissant makes 7.
+pub fn open_close_finish() -> BrowserTab {
+  open_after([
+    "sourdough 3:10", "pretzel 6:20", "pita 6:40", "croissant 4:40", "sourdough 4:40",
+    "croissant 5:20", "sourdough 5:50", "rye 5:00", "brioche 5:30", "croissant 6:00",
+    "croissant 6:40",
+  ])
 }
