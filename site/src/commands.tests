@@ -1,6 +1,7 @@
 import random
 import test_tabs { BrowserTab, css, open_tab, wait }
 import ./pages { label_of, open_standoff, prompt }
+import ./rules/rival { Rival }
 
 with test_tabs
 
@@ -148,4 +149,40 @@ test "holding U takes back one booking, and another press takes back another" {
   tab.press("u")
   expect tab.count(css(".block")) == 9
   expect label_of(tab, ".latest") == "Brioche: mixing 5:30–6:00"
+}
+
+// What the key's first stroke leaves saved has to stay saved for as long as it's held.
+fn expect_repeats_save_nothing(tab: BrowserTab, key: Str) {
+  tab.key_down(key)
+  saved = tab.stored(:local, "round")
+  for _ in 0..3 {
+    tab.key_repeat(key)
+    expect tab.stored(:local, "round") == saved
+  }
+
+  tab.key_up(key)
+}
+
+test "holding a shortcut changes the game no more than one press does" {
+  rival = each(none, some(Rival.baker))
+  tab = if each(false, true) {
+    pages.open_finished(rival: rival)
+  } else {
+    open_standoff(rival: rival)
+  }
+
+  for command in all() { expect_repeats_save_nothing(tab, command.keys) }
+}
+
+test "holding a key on a control changes the game no more than one press does" {
+  tab = open_standoff()
+  tab.focus(each("Undo", "New morning", "Start at 4:30"))
+  expect_repeats_save_nothing(tab, each("enter", "space"))
+}
+
+test "holding an arrow goes on through the starts" {
+  tab = open_tab("/")
+  tab.key_down("right")
+  for _ in 0..3 { tab.key_repeat("right") }
+  expect label_of(tab, ".trial") == "Sourdough: mixing 3:30–3:50"
 }
