@@ -25,7 +25,8 @@ pub fn press(key: KeyEvent) {
     :next_recipe => aim.pick_next()
     :nudge(direction) => aim.nudge(direction)
     :hint => aim.take_hint()
-    :undo => session.undo()
+    // There's no Redo, so a key that's held down only undoes once.
+    :undo => if not key.repeat { session.undo() }
   }
 
   // With the focus on the start that's being tried, Enter books it.
