@@ -47,7 +47,8 @@ pub fn open_finished(rival: Rival? = none) -> BrowserTab {
   open_round([:pita, :sourdough], [:rye, :soda], moves, rival: rival)
 }
 
-// Two people have the first round's lists. A booking such as "rye 4:10" is of that bread's next step.
+// Two people have the first round's lists. A booking such as "rye 4:10" is of that bread's next
+// step.
 pub fn open_after(bookings: [Text]) -> BrowserTab {
   breads: List<Bread> = [:sourdough, :brioche, :pita, :croissant, :rye, :pretzel]
   var moves = List<(Size, Slot)>()

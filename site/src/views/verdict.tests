@@ -22,6 +22,24 @@ test "the verdict names whoever baked more" {
   expect tied.texts(css(".epitaph")) == ["Given up", "Given up"]
 }
 
+test "one loaf is enough for either baker to win, and only the loser looks glum" {
+  blue = pages.open_close_finish()
+  expect verdict_of(blue) == ["Blue wins, 8 loaves to 7."]
+  expect blue.count(css(".baker-blue.is-glad, .baker-red.is-glum")) == 2
+
+  red = open_round(
+    [:pita, :soda],
+    [:pretzel, :focaccia],
+    [(0, 0), (2, 1), (0, 3), (2, 4), (0, 5), (2, 7), (1, 22), (3, 21)],
+  )
+  expect verdict_of(red) == ["Red wins, 3 loaves to 2."]
+  expect red.count(css(".baker-red.is-glad, .baker-blue.is-glum")) == 2
+
+  tied = open_round([:soda], [:bagel], [(0, 0), (1, 2), (0, 3), (1, 7), (1, 10)])
+  expect verdict_of(tied) == ["It’s a tie, at 4 loaves each."]
+  expect tied.count(css(".is-glad")) == 2
+}
+
 test "a spoiled batch says which booking shut it out" {
   tab = open_finished(rival: :baker)
   expect tab.texts(css(".epitaph")) == ["Given up", "Shut out by your pita (oven, 4:30–4:40)"]
