@@ -114,6 +114,17 @@ pub fn epitaph(round: Round, effects: [Effect], position: Size) -> Text? {
 }
 
 pub fn verdict(round: Round, game: Game) -> Text {
+  // The baker with more loaves is named as the winner, and equal counts are a tie.
+  claim every baker: Baker {
+    (own, others) = (game.loaves(baker), game.loaves(baker.other()))
+    if own > others {
+      verb = if is_you(round, baker) { "win" } else { "wins" }
+      result == "{name(round, baker)} {verb}, {own} loaves to {others}."
+    } else if own == others {
+      result == "It’s a tie, at {own} loaves each."
+    }
+  }
+
   (blue, red) = (game.loaves(:blue), game.loaves(:red))
   if blue == red { return "It’s a tie, at {blue} loaves each." }
 
