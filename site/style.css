@@ -53,6 +53,8 @@ h2 { font-family: var(--font-heading); }
 .masthead button { color: var(--cream); }
 .masthead button:enabled:hover { background: #ffffff1f; }
 
+.bakery > .alert { margin: 0; }
+
 .wide-dialog { width: 42rem; max-width: calc(100vw - 1.5rem); background: var(--paper); color: var(--ink); }
 .wide-dialog h2 { font-size: 1.6rem; }
 

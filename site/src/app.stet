@@ -24,6 +24,11 @@ var dialog: Dialog? = none
 view Page() {
   <main class="bakery light" on.keydown={commands.press(event)}>
     <Masthead/>
+    if session.is_save_lost {
+      <p class="alert warning" role="alert">
+        "Your saved game couldn’t be read, so this is a new one."
+      </p>
+    }
     <Stage/>
     <BookingSheet/>
     if @dialog == :new_morning { <NewMorning on.close={@dialog = none}/> }

@@ -18,6 +18,10 @@ const thinking_time = 1100ms
 live saved = storage.slot("round", first_round, from_text: read_round)
 pub live round = @saved.value
 
+// The first round is standing in for saved text that can't be read. A tab that has a round of its
+// own goes on with that, whatever is saved.
+pub live is_save_lost = @saved.is_unreadable and @saved.found is none
+
 live replay = @round.replay() else panic("a round only takes moves that are allowed")
 pub live game = @replay.game
 pub live effects = @replay.effects

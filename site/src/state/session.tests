@@ -1,4 +1,4 @@
-import test_tabs { css, open_tab, wait }
+import test_tabs { BrowserTab, css, open_blank_tab, open_tab, role, wait }
 import ../pages { open_round }
 
 with test_tabs
@@ -105,4 +105,54 @@ test "Undo and a new morning still work when the round can't be saved" {
   if button == "Deal the recipes" { tab.click("New morning") }
   tab.click(button)
   expect tab.count(css("dialog, .block")) == 0
+}
+
+fn open_saved(text: Str) -> BrowserTab {
+  tab = open_blank_tab()
+  tab.store(:local, "round", text)
+  tab.visit("/")
+  tab
+}
+
+fn says_unreadable(tab: BrowserTab) -> Bool {
+  tab.texts(role(:alert)).has("Your saved game couldn’t be read, so this is a new one.")
+}
+
+test "a saved game that can't be read is reported until the next booking" {
+  text = each("junk", "", other_tabs_round.replace(`"start":5`, `"start":1`))
+  tab = open_saved(text)
+  expect tab.texts(css(".baker-card h2")) == ["You", "Pip"] and tab.count(css(".block")) == 0
+  expect tab.texts(css(".baker-blue .title strong")) == ["Sourdough", "Brioche", "Pita"]
+  tab.click("Later")
+  expect says_unreadable(tab)
+
+  tab.click("Book it")
+  expect not says_unreadable(tab) and tab.stored(:local, "round.unread") == text
+  tab.reload()
+  expect not says_unreadable(tab)
+  tab.click("Undo")
+  expect not says_unreadable(tab)
+}
+
+test "a booking or a deal ends that report, even if the round can't be saved" {
+  tab = open_saved("junk")
+  tab.set_storage_full(each(false, true))
+  button = each("Start at 3:00", "Deal the recipes")
+  if button == "Deal the recipes" { tab.click("New morning") }
+  tab.click(button)
+  expect not says_unreadable(tab)
+}
+
+test "a first visit or a good save is never reported as unreadable" {
+  tab = if each(false, true) { open_saved(other_tabs_round) } else { open_tab("/") }
+  expect not says_unreadable(tab)
+}
+
+test "an open game goes on if its save turns unreadable, and isn't called a new one" {
+  tab = pages.open_standoff()
+  tab.store(:local, "round", "junk", is_heard: each(true, false))
+  expect tab.count(css(".block")) == 4 and not says_unreadable(tab)
+  tab.click("Start at 4:30")
+  tab.reload()
+  expect tab.count(css(".block")) == 5 and not says_unreadable(tab)
 }
