@@ -35,3 +35,24 @@ fn all_plans(game: Game, batch: Batch, so_far: List<Int>) -> List<List<Int>> {
 pub fn plans_of(game: Game, batch: Batch) -> List<List<Int>> {
   all_plans(game, batch, batch.starts.map(start => Int(start)))
 }
+
+// Each slot that the plan would take up, with its equipment.
+fn slots_used(batch: Batch, plan: [Int]) -> List<(Station, Int)> {
+  var used = List<(Station, Int)>()
+  for i, step in batch.recipe.steps {
+    for slot in plan[i]..plan[i] + step.length { used.push((step.task.station, slot)) }
+  }
+
+  used
+}
+
+// They're the same baker's, neither is safe or spoiled, and every two of their plans overlap.
+pub fn do_clash(game: Game, a: Size, b: Size) -> Bool {
+  (one, other) = (game.batches[a], game.batches[b])
+  if a == b or one.baker != other.baker or one.is_booked() or other.is_booked() { return false }
+
+  ways = plans_of(game, one).map(plan => slots_used(one, plan))
+  other_ways = plans_of(game, other).map(plan => slots_used(other, plan))
+  if ways.is_empty() or other_ways.is_empty() { return false }
+  ways.all(way => other_ways.all(other_way => way.any(used => other_way.has(used))))
+}

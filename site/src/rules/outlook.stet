@@ -88,7 +88,9 @@ pub fn bookings(game: Game) -> List<Booking> {
   all
 }
 
-fn positions(game: Game) -> List<Size> { List.filled_by(game.batches.size, position => position) }
+pub fn positions(game: Game) -> List<Size> {
+  List.filled_by(game.batches.size, position => position)
+}
 
 pub fn batches_of(game: Game, baker: Baker) -> List<Size> {
   claim every position: Size {
