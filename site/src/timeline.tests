@@ -69,6 +69,15 @@ fn expect_badges_while_trying(tab: BrowserTab, game: Game, move: Move) {
   }
 }
 
+fn expect_clashes_are_drawn(tab: BrowserTab, game: Game) {
+  for position, batch in game.batches {
+    warning = tab.texts(css("#recipe-{batch.recipe.bread.name} .clash p")).join("")
+    for at, other in game.batches {
+      expect warning.contains(other.recipe.bread.name) == model.do_clash(game, position, at)
+    }
+  }
+}
+
 fn button_for(game: Game, move: Move) -> Text {
   batch = game.batches[move.batch]
   can_finish = model.plans_of(game, batch).any(plan => plan[batch.starts.size] == move.start)
@@ -90,6 +99,7 @@ test "through a whole game, the bars and the buttons match a search of all the p
 
     tab.hover(button_for(game, move))
     expect_badges_while_trying(tab, game, move)
+    expect_clashes_are_drawn(tab, game)
 
     tab.click(button_for(game, move))
     game.play(move)

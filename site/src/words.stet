@@ -1,5 +1,6 @@
 // The sentences that the page says about a round.
 import ./rules/batch { Baker, Batch }
+import ./rules/clashes
 import ./rules/game { Game }
 import ./rules/outlook { Booking, Effect, Status }
 import ./rules/round { Round }
@@ -102,6 +103,13 @@ pub table badge(now: Status, if_booked: Status) -> Str? {
   _        | :spoiled => "Would spoil"
   _        | :at_risk => "At risk"
   _        | :open    => none
+}
+
+// It's none if this batch clashes with no other.
+pub fn clash_warning(game: Game, position: Size) -> Text? {
+  others = clashes.clashing_with(game, position)
+  if others.is_empty() { return none }
+  "Clashes with {listed(others.map(other => bread_of(game.batches[other])))}"
 }
 
 // Which booking spoiled this batch. It's none if the batch isn't spoiled.

@@ -31,6 +31,13 @@ pub view Help(on.close) {
       " once its bake is booked."
     </p>
 
+    <h3>"Watch for clashes"</h3>
+    <p>
+      "Two of a baker’s batches " <em>"clash"</em>
+      " when each could still be finished alone, but not both. It’s only a warning, and both stay "
+      "in play until one spoils. Three batches may not all fit, though no two of them clash."
+    </p>
+
     <h3>"Try before you book"</h3>
     <p>
       "Point at a + to see what starting there would do, and click it to book. With a finger, "

@@ -70,6 +70,19 @@ button:disabled { cursor: default; }
   font: italic 0.85rem/1 var(--font-heading);
 }
 
+.clash { grid-column: 1 / -1; }
+
+.clash p {
+  display: flex;
+  gap: 0.3rem;
+  max-width: none;
+  margin: 0 0 0.2rem 1rem;
+  color: var(--alarm);
+  font-size: 0.78rem;
+  font-weight: 700;
+  line-height: 1.15;
+}
+
 @media (max-width: 760px) {
   .recipe, .recipe.in-hand:has(button:enabled) { box-shadow: inset 4px 0 var(--baker); }
   .about { display: flex; gap: 0.3rem; padding: 0.25rem 0 0.1rem; --loaf-width: 1.5rem; }
@@ -79,4 +92,8 @@ button:disabled { cursor: default; }
   .track { height: 1.7rem; gap: 1px; }
   .track:has(.epitaph) { height: 2.2rem; padding-bottom: 0.7rem; }
   .epitaph { font-size: 0.72rem; }
+
+  /* It goes above the track, since the badge is pinned to the foot of the row. */
+  .clash { grid-row: 2; }
+  .clash p { margin-left: 0; }
 }

@@ -1,4 +1,5 @@
 // A row for each of a baker's batches, with its recipe, its bookings and the windows that are left.
+import icons { Icon }
 import ../rules/batch { Baker }
 import ../rules/outlook
 import ../rules/recipes { Recipe }
@@ -32,7 +33,7 @@ view RecipeRow(position: Size) {
     <button
       class="plain"
       aria-label={recipe.bread.label}
-      aria-describedby="about-{position}"
+      aria-describedby="about-{position} clash-{position}"
       aria-pressed={aim.batch == position}
       disabled={not aim.can_pick(position)}
       on.click={aim.pick(position)}
@@ -54,6 +55,18 @@ view RecipeRow(position: Size) {
         <StepLine position={position} index={index}/>
       }
     </div>
+    <ClashWarning position={position}/>
+  </div>
+}
+
+// This goes by what's really booked, so trying a start neither changes it nor moves the rows.
+view ClashWarning(position: Size) {
+  if position >= session.game.batches.size { return }
+
+  <div class="clash" id="clash-{position}">
+    if words.clash_warning(session.game, position) is some(warning) {
+      <p><Icon name={icons.triangle_alert}/>{warning}</p>
+    }
   </div>
 }
 

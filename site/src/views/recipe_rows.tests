@@ -1,5 +1,5 @@
-import test_tabs { css }
-import ../pages { label_of, open_round, open_standoff }
+import test_tabs { BrowserTab, css }
+import ../pages { label_of, open_after, open_round, open_standoff }
 
 with test_tabs
 
@@ -44,4 +44,72 @@ test "the longest badge fits beside the longest name" {
   tab.click("Later")
   expect tab.texts(css("#recipe-soda .standing")) == ["Would be safe"]
   expect not tab.overflows_horizontally(css("#recipe-soda .about"))
+}
+
+// Each row that warns of a clash gives its bread, and then its warning.
+fn clash_rows(tab: BrowserTab) -> List<Text> {
+  tab.texts(css(".recipe:has(.clash p) strong, .clash p"))
+}
+
+const two_rows: List<Text> = [
+  "Sourdough",
+  "Clashes with brioche",
+  "Brioche",
+  "Clashes with sourdough",
+]
+
+test "both rows warn of a clash once it's booked, and both batches stay in play" {
+  tab = open_after(["sourdough 4:30", "rye 4:10"])
+  tab.click("Brioche")
+  tab.hover("Start at 5:00")
+  expect clash_rows(tab).is_empty()
+
+  tab.click("Start at 5:00")
+  if each(false, true) { tab.reload() }
+  expect clash_rows(tab) == two_rows
+  expect tab.texts(css(".baker-card.baker-blue dd")) == ["0", "16", "0"]
+  expect label_of(tab, "#recipe-sourdough .station-oven .window") == "Bake within 6:20–7:00"
+  expect label_of(tab, "#recipe-brioche .station-oven .window") == "Bake within 6:30–7:00"
+
+  tab.click("Undo")
+  expect clash_rows(tab).is_empty()
+}
+
+test "a clash stands until one of its batches is really spoiled" {
+  tab = open_after([
+    "sourdough 4:30", "rye 4:10", "brioche 5:00", "rye 4:50", "sourdough 5:30", "rye 5:20",
+  ])
+  tab.hover("Start at 6:20")
+  expect clash_rows(tab) == two_rows
+
+  tab.click("Start at 6:20")
+  expect tab.texts(css("#recipe-sourdough .standing, #recipe-brioche .standing"))
+    == ["Safe", "Spoiled"]
+  expect clash_rows(tab).is_empty()
+}
+
+test "a row names every batch that it clashes with" {
+  tab = open_after(["sourdough 4:30", "rye 4:10", "brioche 5:00", "rye 4:50", "pita 6:00"])
+  expect tab.texts(css(".baker-blue .clash p")) == [
+    "Clashes with brioche and pita",
+    "Clashes with sourdough and pita",
+    "Clashes with sourdough and brioche",
+  ]
+}
+
+test "the other baker can cause a clash, and a phone shows it clear of the bars and At risk" {
+  tab = open_after(["sourdough 4:10", "croissant 3:20", "pita 4:30"])
+  tab.resize(390, 800)
+  expect clash_rows(tab).is_empty()
+
+  for button in ["Pretzel", "Start at 3:50"] { tab.click(button) }
+  expect clash_rows(tab) == two_rows
+  expect tab.texts(css("#recipe-brioche .standing")) == ["At risk"]
+
+  warning = tab.bounding_box(css("#recipe-brioche .clash p"))
+  for box in tab.bounding_boxes(css("#recipe-brioche :is(.about, .standing, .track)")) {
+    expect not warning.overlaps(box)
+  }
+
+  expect not tab.overflows_horizontally(css("html, .recipe"))
 }
