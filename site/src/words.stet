@@ -1,6 +1,6 @@
 // The sentences that the page says about a round.
 import ./rules/batch { Baker, Batch }
-import ./rules/clashes
+import ./rules/clashes { Pair }
 import ./rules/game { Game }
 import ./rules/outlook { Booking, Effect, Status }
 import ./rules/round { Round }
@@ -19,6 +19,11 @@ fn is_you(round: Round, baker: Baker) -> Bool { baker == :blue and round.rival i
 
 pub fn whose(round: Round, baker: Baker) -> Text {
   if is_you(round, baker) { "your" } else { "{name(round, baker)}’s" }
+}
+
+// The same, at the start of a sentence.
+fn opening_whose(round: Round, baker: Baker) -> Text {
+  if is_you(round, baker) { "Your" } else { whose(round, baker) }
 }
 
 pub fn bread_of(batch: Batch) -> Text { batch.recipe.bread.label.lower_ascii() }
@@ -45,7 +50,7 @@ fn losses(round: Round, game: Game, spoiled: [Size]) -> Text {
 
 pub fn instruction(round: Round, batch: Batch) -> Text {
   step = batch.next_step() else panic("the batch in hand has a step to book")
-  owner = if is_you(round, batch.baker) { "Your" } else { whose(round, batch.baker) }
+  owner = opening_whose(round, batch.baker)
   minutes = step.length * slot_minutes
   "{owner} turn. The {bread_of(batch)} needs the {step.task.station.name} for {minutes} minutes."
 }
@@ -54,8 +59,18 @@ pub fn proposal(booking: Booking) -> Text {
   "{booking.task.label} the {booking.bread.label.lower_ascii()} {booking.time.clock_times()}?"
 }
 
+// Names this baker's pairs, as in "Your rye and pita couldn't both be baked, nor rye and bagel."
+fn clash_forecast(round: Round, game: Game, baker: Baker, pairs: [Pair]) -> Text? {
+  names = pairs
+    .filter(pair => game.batches[pair.first].baker == baker)
+    .map(pair => "{bread_of(game.batches[pair.first])} and {bread_of(game.batches[pair.second])}")
+  first = try names.first()
+  rest = names[1..].map(pair => ", nor {pair}").join("")
+  "{opening_whose(round, baker)} {first} couldn’t both be baked{rest}."
+}
+
 // What a move would do, where `next` is the game after it.
-pub fn forecast(round: Round, next: Game, effect: Effect) -> Text {
+pub fn forecast(round: Round, game: Game, next: Game, effect: Effect) -> Text {
   baker = effect.booking.baker
   at_risk = outlook.at_risk(next, baker)
   harm = if not effect.spoiled.is_empty() {
@@ -66,8 +81,14 @@ pub fn forecast(round: Round, next: Game, effect: Effect) -> Text {
     "That isn’t in {whose(round, baker.other())} way."
   }
 
-  if at_risk.is_empty() { return harm }
-  "{harm} It leaves {batch_names(round, next, at_risk)} at risk."
+  var sentences: List<Text> = [harm]
+  if not at_risk.is_empty() {
+    sentences.push("It leaves {batch_names(round, next, at_risk)} at risk.")
+  }
+
+  pairs = clashes.new_clashes(game, next)
+  sentences.append(Baker.all.filter_map(owner => clash_forecast(round, next, owner, pairs)))
+  sentences.join(" ")
 }
 
 pub fn report(round: Round, game: Game, effect: Effect) -> Text {

@@ -52,7 +52,7 @@ pub view Detail() {
 
   <p class.spoils={@effect is some(effect) and not effect.spoiled.is_empty()}>
     if aim.trial is some(trial) {
-      {words.forecast(session.round, trial.game, trial.effect)}
+      {words.forecast(session.round, session.game, trial.game, trial.effect)}
     } else if @effect is some(effect) {
       {words.report(session.round, session.game, effect)}
     } else {
