@@ -95,6 +95,24 @@ h2 { font-family: var(--font-heading); }
 .prompt .spoils { color: var(--alarm); font-weight: 700; }
 .prompt .controls { display: flex; flex: none; align-items: center; gap: 0.35rem; }
 
+/* A preview that's too long for the prompt hangs over the row below. */
+@media (width > 760px) {
+  .prompt [role="status"] {
+    align-self: safe center;
+    margin-left: -1rem;
+    padding: 0 0.5rem 0.1rem 1rem;
+    border-bottom-right-radius: var(--radius);
+    background: white;
+    line-height: 1.1;
+  }
+}
+
+/* If a preview grows over the start that's pointed at, that start keeps the pointer. */
+@media (hover: hover) {
+  .booking-sheet:has(.opening:hover) .prompt { pointer-events: none; }
+  .prompt .controls { pointer-events: auto; }
+}
+
 .timeline-row {
   position: relative;
   display: grid;
@@ -102,8 +120,8 @@ h2 { font-family: var(--font-heading); }
   padding-right: 0.75rem;
 }
 
-/* The prompt sticks to an edge of the window, so the focus has to scroll clear of it. */
-.timeline-row button { scroll-margin-block: 4rem 0.5rem; }
+/* The prompt sticks to an edge of the window, so the focus has to scroll clear of a long one. */
+.timeline-row button { scroll-margin-block: 8rem 0.5rem; }
 
 /* A track is ruled into 24 slots, with a darker line at each hour. */
 .track {
@@ -137,7 +155,7 @@ h2 { font-family: var(--font-heading); }
   .prompt p { font-size: 0.8rem; }
   .prompt .primary { flex: 1; }
   .timeline-row { grid-template-columns: minmax(0, 1fr); padding: 0 0.5rem; }
-  .timeline-row button { scroll-margin-block: 0.5rem 9rem; }
+  .timeline-row button { scroll-margin-block: 0.5rem 14rem; }
   .bakery { padding: 0.4rem 0.4rem 0.6rem; }
   .masthead h1 { font-size: 1.15rem; }
   .masthead button { padding-inline: 0.55rem; }
