@@ -30,8 +30,6 @@ pub view Help(on.close) {
       " if the other baker could spoil it with one booking, and " <em>"safe"</em>
       " once its bake is booked."
     </p>
-
-    <h3>"Watch for clashes"</h3>
     <p>
       "Two of a baker’s batches " <em>"clash"</em>
       " when each could still be finished alone, but not both. It’s only a warning, and both stay "
