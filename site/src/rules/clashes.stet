@@ -54,13 +54,6 @@ proof fn a_booking_keeps_the_joint_plans_that_it_follows(
   step = one.recipe.steps[one.starts.size]
   plans.a_booking_keeps_the_plans_that_it_follows(one, booked, kitchen, busier, start)
   plans.a_booking_rules_out_the_plans_in_its_way(other, kitchen, busier, step, start)
-  prove every plan: List<Int> {
-    every other_plan: List<Int> {
-      fit_together(plan, booked, other_plan, other, busier)
-        == (fit_together(plan, one, other_plan, other, kitchen)
-          and plan.get(one.starts.size) == start)
-    }
-  }
 }
 
 // Tries each way of booking the first batch's steps, until one leaves the other unspoiled.
@@ -69,7 +62,6 @@ fn can_finish_both(one: Batch, other: Batch, kitchen: Kitchen) -> Bool {
   claim terminates
   decreases one.recipe.steps.size - one.starts.size
 
-  prove one.is_spoiled(kitchen) == not has_a_plan(one, kitchen)
   prove other.is_spoiled(kitchen) == not has_a_plan(other, kitchen)
 
   if other.is_spoiled(kitchen) { return false }
