@@ -2,6 +2,7 @@ import random
 import ./deal { Workload, deal }
 import ./helpers { played }
 import ./model
+import ./shop { Setup }
 
 test "two batches clash if they need the oven at once, but only if they're one baker's" {
   // The sourdough is in the oven until 6:40 at the soonest, and the brioche has to go in at 6:30.
@@ -14,9 +15,12 @@ test "two batches clash if they need the oven at once, but only if they're one b
 
 test "through a random game, the clashes match a search of every two plans" {
   set_time_limit(120s)
-  var rng = random.new(each(0..20))
+
+  // The first twenty games are in the empty kitchen, and the rest go round all four.
+  seed = each(0..32)
+  var rng = random.new(seed)
   lists = deal(each(Workload.all), edit rng)
-  var game = Game(lists.blue, lists.red)
+  var game = Game(lists.blue, lists.red, setup: Setup.all[if seed < 20 { 0 } else { seed % 4 }])
   while rng.choice(game.moves()) is some(move) {
     before = copy game
     game.play(move)

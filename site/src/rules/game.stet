@@ -2,6 +2,7 @@
 import ./batch { Baker, Batch, has_room }
 import ./kitchen { Kitchen, Station }
 import ./recipes { Bread, Step }
+import ./shop { Setup }
 import ./slots { Slot, Slots, slot_count }
 
 // Books the next step of the batch at this position.
@@ -10,6 +11,7 @@ pub type IllegalMove {}
 
 pub type Game {
   pub readonly batches: List<Batch>,
+  pub readonly setup: Setup,
   pub readonly kitchen: Kitchen,
   // Whose turn it would be if both still had something to book.
   due: Baker,
@@ -26,11 +28,18 @@ pub type Game {
   claim every batch in @batches {
     every i in 0..batch.starts.size { end_of(batch, i) <= slot_count }
   }
-  // The kitchen is free at just the times that nobody has booked.
+  // No booking overlaps one of the shop's jobs.
+  claim every station: Station {
+    every slot in 0..slot_count {
+      not (@setup.takes(station, slot) and any batch in @batches { occupies(batch, station, slot) })
+    }
+  }
+  // The kitchen is free at just the times that neither the shop nor a baker has booked.
   claim every station: Station {
     every slot in 0..slot_count {
       @kitchen.free(station).has(slot)
-        == not any batch in @batches { occupies(batch, station, slot) }
+        == not (@setup.takes(station, slot)
+          or any batch in @batches { occupies(batch, station, slot) })
     }
   }
 
@@ -73,16 +82,20 @@ proof fn free_time_is_clear(step: Step, start: Int, batch: Batch) {
 }
 
 // Blue's batches come first in the list.
-pub fn Game.new(blue: [Bread], red: [Bread], first: Baker = :blue) -> Game {
+pub fn Game.new(blue: [Bread], red: [Bread], first: Baker = :blue, setup: Setup = :empty) -> Game {
   // Each baker gets the recipes that they were dealt, with nothing booked.
   claim result.batches.size == blue.size + red.size
   claim every i, bread in blue { is_fresh(result.batches[i], :blue, bread) }
   claim every i, bread in red { is_fresh(result.batches[blue.size + i], :red, bread) }
   claim if result.can_book(first) { result.turn() == first }
+  claim result.setup == setup
+
+  // No batch starts a morning spoiled.
+  claim every batch in result.batches { not batch.is_spoiled(result.kitchen) }
 
   batches =
     blue.map(bread => Batch(:blue, bread.recipe())) + red.map(bread => Batch(:red, bread.recipe()))
-  Game { batches, kitchen: Kitchen(), due: first }
+  Game { batches, setup, kitchen: setup.kitchen(), due: first }
 }
 
 spec fn is_fresh(batch: Batch, baker: Baker, bread: Bread) -> Bool {
@@ -157,6 +170,9 @@ pub fn Game.play(edit self, move: Move) {
   claim every i, batch in old @batches {
     @batches[i].baker == batch.baker and identical(@batches[i].recipe, batch.recipe)
   }
+
+  // The shop's jobs stay as they are.
+  claim @setup == old @setup
 
   if not @allows(move) { fail IllegalMove {} }
 

@@ -15,6 +15,12 @@ test "a booking may touch another, but not overlap it" {
   expect game.moves().map(move => move.start)[..3] == [0, 5, 6]
 }
 
+test "a booking may touch one of the shop's jobs, which takes no turn and earns nothing" {
+  game = Game([:soda], [:bagel], setup: :cafe_order)
+  expect game.moves().map(move => move.start)[..3] == [0, 1, 5]
+  expect (game.loaves(:blue), game.loaves(:red), game.turn()) == (0, 0, :blue)
+}
+
 test "dough can't be used too soon or too late" {
   game = played([:rye], [:pita], [(0, 0), (1, 1)])
   expect game.moves().map(move => move.start) == [4, 5, 6]
@@ -48,10 +54,13 @@ fn expect_windows_match_model(game: Game) {
   }
 }
 
-test "through a random game, every window matches a search of all the plans" (seed: u32) {
+test "through a random game, every window matches a search of all the plans" (
+  seed: u32,
+  setup: Setup,
+) {
   var rng = random.new(seed)
   breads = rng.sample(Bread.all, 8)
-  var game = Game(breads[..4], breads[4..])
+  var game = Game(breads[..4], breads[4..], setup: setup)
   while rng.choice(game.moves()) is some(move) {
     batch = copy game.batches[move.batch]
     is_in_window = batch.window(game.kitchen, batch.starts.size).has(move.start)

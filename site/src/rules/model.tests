@@ -2,6 +2,19 @@
 import ./batch { Batch }
 import ./game { Game }
 import ./kitchen { Station }
+import ./shop { Setup }
+
+// The shop's jobs, by the minutes after 3:00 at which a slot begins.
+table shop_has(setup: Setup, station: Station, minute: Int) -> Bool {
+  :cafe_order   | :mixer | 30..=49   => true
+  :cafe_order   | :bench | 90..=109  => true
+  :cafe_order   | :oven  | 150..=169 => true
+  :cold_oven    | :oven  | 0..=119   => true
+  :wedding_cake | :mixer | 0..=19    => true
+  :wedding_cake | :oven  | 90..=119  => true
+  :wedding_cake | :bench | 160..=199 => true
+  _             | _      | _         => false
+}
 
 fn is_taken(game: Game, station: Station, slot: Int) -> Bool {
   for batch in game.batches {
@@ -11,7 +24,7 @@ fn is_taken(game: Game, station: Station, slot: Int) -> Bool {
     }
   }
 
-  slot >= 24
+  slot >= 24 or shop_has(game.setup, station, slot * 10)
 }
 
 fn all_plans(game: Game, batch: Batch, so_far: List<Int>) -> List<List<Int>> {

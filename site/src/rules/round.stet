@@ -1,13 +1,21 @@
-// A round is all that's saved of a game: who plays, what they were dealt, and their moves so far.
+// A round is all that's saved of a game: who plays, their lists, the kitchen and the moves so far.
 import json { Json }
 import ./batch { Baker }
 import ./deal { Deal }
 import ./game { Game, Move }
 import ./outlook { Effect, is_lost }
 import ./rival { Rival }
+import ./shop { Setup }
 
 // The rival plays red. If there's none, two people share the screen.
-pub data Round { rival: Rival?, deal: Deal, first: Baker = :blue, moves: List<Move> = [] }
+pub data Round {
+  rival: Rival?,
+  deal: Deal,
+  first: Baker = :blue,
+  moves: List<Move> = [],
+  setup: Setup = :empty,
+}
+
 pub Round is Json
 
 // `effects` has what each move did, in order.
@@ -24,7 +32,10 @@ spec fn Round.game_after(self, count: Int) -> Game? {
   require 0 <= count <= @moves.size
   decreases count
 
-  if count == 0 { return Game(@deal.blue, @deal.red, first: @first) }
+  if count == 0 {
+    return Game(@deal.blue, @deal.red, first: @first, setup: @setup)
+  }
+
   (try @game_after(count - 1)).after(@moves[count - 1])
 }
 
@@ -38,7 +49,7 @@ pub fn Round.replay(self) -> Replay? {
   // A batch that any move is said to have spoiled still has no plan, so its epitaph stays true.
   claim if result is some(replay) { are_still_lost(replay.effects, replay.game) }
 
-  var game = Game(@deal.blue, @deal.red, first: @first), effects = List<Effect>()
+  var game = Game(@deal.blue, @deal.red, first: @first, setup: @setup), effects = List<Effect>()
   for count, move in @moves {
     invariant effects.size == count and are_still_lost(effects, game)
     invariant identical(some(game), @game_after(count))
@@ -119,5 +130,5 @@ pub fn Round.undone(self) -> Round? {
 
 // The same morning from the other side: each baker gets the other's list, and the other goes first.
 pub fn Round.swapped(self) -> Round {
-  Round { rival: @rival, deal: @deal.swapped(), first: @first.other() }
+  Round { ..self, deal: @deal.swapped(), first: @first.other(), moves: [] }
 }

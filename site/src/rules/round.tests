@@ -30,22 +30,24 @@ test is_read {
   ["pita", "pita"], ["pita"] => false
 }
 
-test "a round that was saved before deals were checked reads back the same" {
+test "a round that was saved before deals were checked reads back the same, in the empty kitchen" {
   text = `{"rival":"apprentice","deal":{"blue":["sourdough","brioche","pita"],`
     + `"red":["croissant","rye","pretzel"]},"first":"blue",`
     + `"moves":[{"batch":0,"start":0},{"batch":5,"start":7}]}`
-  expect read_round(text).map(round => json.encode(round)) == text
+  expect read_round(text).map(round => json.encode(round))
+    == text.replace(`}]}`, `}],"setup":"empty"}`)
 }
 
 test "through a random round, saving loses nothing and Undo goes back to a person's last turn" (
   rival: Rival?,
   first: Baker,
   workload: Workload,
+  setup: Setup,
   seed: u32,
 ) {
   var rng = random.new(seed)
-  var round = Round { rival, deal: deal.deal(workload, edit rng), first }
-  var game = Game(round.deal.blue, round.deal.red, first: first)
+  var round = Round { rival, deal: deal.deal(workload, edit rng), first, setup }
+  var game = Game(round.deal.blue, round.deal.red, first: first, setup: setup)
   var before_person: Round? = none
   while rng.choice(game.moves()) is some(move) {
     seen = copy round

@@ -1,0 +1,19 @@
+import ./batch { Batch }
+import ./recipes { Bread }
+
+fn times_of(setup: Setup) -> Text {
+  setup.jobs().map(job => "{job.station.name} {job.time().clock_times()}").join(", ")
+}
+
+// Saved rounds replay by these times, and `stet check` can't see that. Changing a row can cost
+// people their game, so add a new kitchen instead.
+test times_of {
+  :empty        => ""
+  :cafe_order   => "mixer 3:30–3:50, bench 4:30–4:50, oven 5:30–5:50"
+  :cold_oven    => "oven 3:00–5:00"
+  :wedding_cake => "mixer 3:00–3:20, oven 4:30–5:00, bench 5:40–6:20"
+}
+
+test "every recipe fits in every kitchen" {
+  expect not Batch(:blue, each(Bread.all).recipe()).is_spoiled(each(Setup.all).kitchen())
+}
