@@ -14,6 +14,7 @@
   --ink: #38281c;
   --faint-ink: #75634f;
   --alarm: #b3261e;
+  --shop: #5d5852;
 
   /* The width of the names down the left of the timeline. */
   --label-width: 19rem;

@@ -1,11 +1,12 @@
 // Helpers for the page tests.
 import json
-import test_tabs { BrowserTab, css, open_tab }
+import test_tabs { BrowserTab, css, open_tab, wait }
 import ./rules/deal { even_deal }
 import ./rules/game { Move }
 import ./rules/recipes { Bread }
 import ./rules/rival { Rival }
 import ./rules/round { Round }
+import ./rules/shop { Setup }
 import ./rules/slots { Slot, Slots, clock_time }
 
 // Opens the page on a saved round. Each move is a batch and a start.
@@ -14,11 +15,13 @@ pub fn open_round(
   red: [Bread],
   moves: [(Size, Slot)],
   rival: Rival? = none,
+  setup: Setup = :empty,
 ) -> BrowserTab {
   round = Round {
     rival,
     deal: even_deal(blue, red) else panic("the page only loads an even deal"),
     moves: moves.map(((batch, start)) => Move { batch, start }),
+    setup,
   }
 
   tab = open_tab("/")
@@ -49,7 +52,7 @@ pub fn open_finished(rival: Rival? = none) -> BrowserTab {
 
 // Two people have the first round's lists. A booking such as "rye 4:10" is of that bread's next
 // step.
-pub fn open_after(bookings: [Text]) -> BrowserTab {
+pub fn open_after(bookings: [Text], setup: Setup = :empty) -> BrowserTab {
   breads: List<Bread> = [:sourdough, :brioche, :pita, :croissant, :rye, :pretzel]
   var moves = List<(Size, Slot)>()
   for booking in bookings {
@@ -60,7 +63,7 @@ pub fn open_after(bookings: [Text]) -> BrowserTab {
     moves.push((batch, start))
   }
 
-  open_round(breads[..3], breads[3..], moves)
+  open_round(breads[..3], breads[3..], moves, setup: setup)
 }
 
 // Nothing is left to book. Blue's sourdough makes 8 loaves, and Red's croissant makes 7.
@@ -70,4 +73,28 @@ pub fn open_close_finish() -> BrowserTab {
     "croissant 5:20", "sourdough 5:50", "rye 5:00", "brioche 5:30", "croissant 6:00",
     "croissant 6:40",
   ])
+}
+
+// Opens New morning, makes these choices and deals.
+pub fn deal_new(tab: BrowserTab, choices: [Text]) {
+  tab.click("New morning")
+  for choice in choices { tab.click(choice) }
+  tab.click("Deal the recipes")
+}
+
+// Books the first start that's offered until nothing is left, and waits for any rival.
+pub fn book_the_rest(tab: BrowserTab) {
+  while not tab.is_visible("Run the morning") {
+    if tab.is_disabled("Later") {
+      wait(2s)
+    } else {
+      tab.click("Later")
+      tab.click("Book it")
+    }
+  }
+}
+
+pub fn run_morning(tab: BrowserTab) {
+  tab.click("Run the morning")
+  tab.click("Skip")
 }

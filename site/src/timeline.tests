@@ -6,6 +6,7 @@ import ./rules/batch { Batch }
 import ./rules/deal { deal }
 import ./rules/game { Game, Move }
 import ./rules/model
+import ./rules/shop { Setup }
 import ./rules/slots { clock_time }
 
 with test_tabs
@@ -86,10 +87,19 @@ fn button_for(game: Game, move: Move) -> Text {
 
 test "through a whole game, the bars and the buttons match a search of all the plans" {
   set_time_limit(120s)
-  var rng = random.new(each(0..4))
+  (seed, setup) = each(
+    (0, Setup.empty),
+    (1, Setup.empty),
+    (2, Setup.empty),
+    (3, Setup.empty),
+    (4, Setup.cafe_order),
+    (5, Setup.cold_oven),
+    (6, Setup.wedding_cake),
+  )
+  var rng = random.new(seed)
   lists = deal(:quiet, edit rng)
-  var game = Game(lists.blue, lists.red)
-  tab = pages.open_round(lists.blue, lists.red, [])
+  var game = Game(lists.blue, lists.red, setup: setup)
+  tab = pages.open_round(lists.blue, lists.red, [], setup: setup)
   while rng.choice(game.moves()) is some(move) {
     step = game.batches[move.batch].next_step() else panic("it has a move")
     tab.click(game.batches[move.batch].recipe.bread.label)

@@ -6,7 +6,7 @@ import ../rules/slots { clock_time }
 import ../state/playback
 import ../state/session
 import ./figure { Figure, Mood }
-import ./machines { Bench, Mixer, MixerBowl, Oven }
+import ./machines { Bench, JobSign, Mixer, MixerBowl, Oven }
 import ./racks { Batches, Rack }
 import ./room { Room }
 import ./staging
@@ -16,6 +16,9 @@ live bookings = outlook.bookings(session.game)
 live under_way = @bookings.filter(
   booking => playback.has_begun and booking.time.start <= playback.slot < booking.time.end
 )
+
+live jobs_under_way = session.game.setup.jobs()
+  .filter(job => playback.has_begun and job.start <= playback.slot < job.time().end)
 
 pub view Bakery() {
   <svg
@@ -40,10 +43,14 @@ pub view Bakery() {
     <Bench is_busy={is_busy(:bench)}/>
     for baker in Baker.all { <Batches baker={baker}/> }
     <MixerBowl/>
+    for job in @jobs_under_way key job.station { <JobSign job={job}/> }
   </svg>
 }
 
-fn is_busy(station: Station) -> Bool { @under_way.any(booking => booking.task.station == station) }
+fn is_busy(station: Station) -> Bool {
+  @under_way.any(booking => booking.task.station == station)
+    or @jobs_under_way.any(job => job.station == station)
+}
 
 fn mood_of(baker: Baker) -> Mood {
   if not playback.has_begun { return mood_after_last_move(baker) }

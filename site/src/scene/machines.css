@@ -4,6 +4,9 @@
 .heat { opacity: 0; transition: opacity 0.3s; }
 .fire { transform-origin: 0 -8px; scale: 0.8 0.55; transition: scale 0.3s; }
 
+.job-sign rect { fill: var(--shop); stroke: var(--cream); stroke-width: 2; }
+.job-sign text { fill: white; font: 700 23px var(--font-heading); text-anchor: middle; }
+
 .busy .hook { animation: whirl 0.16s linear infinite alternate; }
 .busy .motor { animation: rattle 0.08s linear infinite alternate; }
 .busy .pilot { fill: #ffe66b; }

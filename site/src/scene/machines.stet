@@ -1,4 +1,5 @@
 // The mixer, the bench and the oven. Each is drawn about its own middle, and stands on the floor.
+import ../rules/shop { Job }
 import ./staging { work_spot }
 
 pub view Mixer(is_busy: Bool) {
@@ -61,6 +62,17 @@ pub view Oven(is_busy: Bool) {
       <path d="M-13-8q-1-8 6-9l6-7q1 9 8 9q6 0 5 7Z" fill="#ffdf6b"/>
     </g>
     <Cat/>
+  </g>
+}
+
+// It stands in front of the equipment that one of the shop's jobs has.
+pub view JobSign(job: Job) {
+  <g
+    class="job-sign station-{job.station.name}"
+    transform="translate({work_spot(job.station).x} 258)"
+  >
+    <rect x="-84" y="-20" width="168" height="36" rx="7"/>
+    <text y="6">{job.name}</text>
   </g>
 }
 

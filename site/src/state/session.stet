@@ -5,6 +5,7 @@ import ../rules/deal { Workload, deal, even_deal }
 import ../rules/game { Move }
 import ../rules/rival { Rival }
 import ../rules/round { Round, read_round }
+import ../rules/shop { Setup }
 
 const first_round = Round {
   rival: :apprentice,
@@ -45,9 +46,9 @@ pub fn undo() {
 }
 
 // Returns false if it finds a newer round, as `replace_round` does.
-pub fn start(rival: Rival?, workload: Workload) -> Bool {
+pub fn start(rival: Rival?, workload: Workload, setup: Setup) -> Bool {
   var rng = fresh_rng()
-  replace_round(Round { rival, deal: deal(workload, edit rng) })
+  replace_round(Round { rival, deal: deal(workload, edit rng), setup })
 }
 
 pub fn swap_lists() { _ = replace_round(@round.swapped()) }

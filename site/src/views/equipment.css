@@ -47,6 +47,21 @@ h2 {
   --loaf-width: 2rem;
 }
 
+.job {
+  inset-block: 1px;
+  display: flex;
+  align-items: center;
+  justify-content: center;
+  border: 1px solid var(--paper);
+  border-radius: 7px;
+  background: var(--shop);
+  color: white;
+  font-size: 0.75rem;
+  font-weight: 600;
+  line-height: 1.1;
+  text-align: center;
+}
+
 .latest { z-index: 1; box-shadow: 0 0 0 2px #f2a516, 0 0 12px #f2a516; }
 
 .trial {
@@ -85,11 +100,15 @@ h2 {
 
 @media (max-width: 1200px) {
   .block span { display: none; }
+  .job { font-size: 0.62rem; }
 }
 
 @media (max-width: 760px) {
   h2 { flex-direction: row; justify-content: start; gap: 0.3rem; padding: 2px 0; font-size: 0.8rem; }
   .track { height: 2.2rem; }
-  .block { border-radius: 4px; }
+  .block, .job { border-radius: 4px; }
+
+  /* A job is too narrow for its name, which goes above it, beside the equipment's. */
+  .job span { position: absolute; bottom: calc(100% + 4px); left: 0; color: var(--shop); white-space: nowrap; }
   .opening button { border-width: 1px; border-radius: 4px; font-size: 0.8rem; }
 }

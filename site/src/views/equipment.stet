@@ -3,6 +3,7 @@ import icons { Icon }
 import ../rules/game { Move }
 import ../rules/kitchen { Station }
 import ../rules/outlook { Booking }
+import ../rules/shop { Job }
 import ../rules/slots { Slot, Stretch, clock_time }
 import ../state/aim
 import ../state/playback
@@ -20,6 +21,9 @@ pub view Equipment() {
       <div class="timeline-row station-{station.name}" role="group" aria-label={station.label}>
         <h2><StationIcon station={station}/>{station.label}</h2>
         <div class="track">
+          for i, job in session.game.setup.jobs() key i {
+            if job.station == station { <JobBlock job={job}/> }
+          }
           for booking in @bookings key (booking.batch, booking.time.start) {
             if booking.task.station == station {
               <Block booking={booking} class.latest={@latest == booking}/>
@@ -59,6 +63,17 @@ view Block(booking: Booking, ...div) {
   >
     <LoafIcon bread={booking.bread}/>
     if booking.time.end - booking.time.start >= 3 { <span>{booking.bread.label}</span> }
+  </Bar>
+}
+
+view JobBlock(job: Job) {
+  <Bar
+    time={job.time()}
+    class="job"
+    role="img"
+    aria-label="{job.name}: the shop’s job {job.time().clock_times()}"
+  >
+    <span>{job.name}</span>
   </Bar>
 }
 

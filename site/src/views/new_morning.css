@@ -18,6 +18,6 @@ fieldset { display: block; margin: 0; padding: 0; border: 0; }
 .choice:has(:checked) { border-color: var(--primary); background: #fdeed3; }
 .choice:has(:focus-visible) { outline: 2px solid var(--ink); outline-offset: 1px; }
 .choice input { position: absolute; inset: 0; width: 100%; height: 100%; margin: 0; opacity: 0; cursor: pointer; }
-.choice svg { width: 4.2rem; height: 4.2rem; border-radius: 50%; background: #6b5670; }
+.choice svg { order: -1; width: 4.2rem; height: 4.2rem; border-radius: 50%; background: #6b5670; }
 .choice strong { font-family: var(--font-heading); font-size: 1.1rem; }
 .choice small { margin: 0; line-height: 1.25; }

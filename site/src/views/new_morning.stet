@@ -2,6 +2,7 @@
 import widgets/dialog
 import ../rules/deal { Workload }
 import ../rules/rival { Rival }
+import ../rules/shop { Setup }
 import ../scene/figure { Figure }
 import ../state/session
 
@@ -15,10 +16,11 @@ pub view NewMorning(on.close) {
   var rival = session.round.rival
   var workload = Workload.all.first_where(it => it.recipes_each == session.round.deal.blue.size)
     else Workload.quiet
+  var setup = Setup.empty
   var was_behind = false
 
   fn start() {
-    if session.start(@rival, @workload) { on.close() } else { @was_behind = true }
+    if session.start(@rival, @workload, @setup) { on.close() } else { @was_behind = true }
   }
 
   <dialog.Dialog class="wide-dialog" aria-label="A new morning" on.close={on.close()}>
@@ -35,17 +37,32 @@ pub view NewMorning(on.close) {
         <legend>"How long are the lists?"</legend>
         <div class="choices">
           for workload in Workload.all {
-            <label class="choice">
-              <input
-                type="radio"
-                name="workload"
-                aria-label={workload.label}
-                checked={@workload == workload}
-                on.change={@workload = workload}
-              />
-              <strong>{workload.label}</strong>
+            <Choice
+              group="workload"
+              label={workload.label}
+              is_chosen={@workload == workload}
+              on.choose={@workload = workload}
+            >
               <small>"{workload.recipes_each} recipes each"</small>
-            </label>
+            </Choice>
+          }
+        </div>
+      </fieldset>
+      <fieldset>
+        <legend>"What has the shop booked?"</legend>
+        <div class="choices">
+          for setup in Setup.all {
+            <Choice
+              group="kitchen"
+              label={setup.label}
+              is_chosen={@setup == setup}
+              on.choose={@setup = setup}
+            >
+              if setup.jobs().is_empty() { <small>"No jobs"</small> }
+              for i, job in setup.jobs() key i {
+                <small>"{job.station.label} {job.time().clock_times()}"</small>
+              }
+            </Choice>
           }
         </div>
       </fieldset>
@@ -62,21 +79,30 @@ pub view NewMorning(on.close) {
   </dialog.Dialog>
 }
 
-view RivalChoice(rival: Rival?, edit chosen: Rival?) {
-  name = rival?.label else "A friend"
-
+view Choice(group: Literal, label: Str, is_chosen: Bool, children: view(), on.choose) {
   <label class="choice">
     <input
       type="radio"
-      name="rival"
-      aria-label={name}
-      checked={@chosen == rival}
-      on.change={@chosen = rival}
+      name={group}
+      aria-label={label}
+      checked={is_chosen}
+      on.change={on.choose()}
     />
+    <strong>{label}</strong>
+    children()
+  </label>
+}
+
+view RivalChoice(rival: Rival?, edit chosen: Rival?) {
+  <Choice
+    group="rival"
+    label={rival?.label else "A friend"}
+    is_chosen={@chosen == rival}
+    on.choose={@chosen = rival}
+  >
     <svg viewBox="-42 106 84 84" aria-hidden="true">
       <Figure baker={:red} rival={rival} x={0.0} mood={:calm}/>
     </svg>
-    <strong>{name}</strong>
     <small>{rival.map(it => reputation(it)) else "Take turns on this screen."}</small>
-  </label>
+  </Choice>
 }

@@ -1,0 +1,62 @@
+import test_tabs { BrowserTab, css, open_tab }
+import ../pages { label_of, open_after }
+
+with test_tabs
+
+// The marks along a row, a slot each, with a dot where there's no start.
+fn marks(tab: BrowserTab) -> Text {
+  List.filled_by(24, slot => tab.texts(css("#start-{slot}")).first() else ".").join("")
+}
+
+test "the café's jobs can't be undone, and take starts from the sourdough" {
+  tab = open_after([], setup: :cafe_order)
+  expect tab.is_disabled("Undo")
+  expect marks(tab) == "+×...+++++×××××××××××××."
+}
+
+test "a job puts a batch at risk, and a baker's booking gets the blame" {
+  opening: List<Text> = ["sourdough 3:00", "rye 3:20", "pita 3:50"]
+  tab = open_after(opening, setup: :cafe_order)
+  expect tab.texts(css("#recipe-sourdough .standing")) == ["At risk"]
+  for button in ["Rye", "Start at 4:00"] { tab.click(button) }
+  expect tab.texts(css("#recipe-sourdough .standing")) == ["Spoiled"]
+  expect tab.texts(css(".epitaph")) == ["Shut out by Red’s rye (bench, 4:00–4:10)"]
+
+  expect open_after(opening + ["rye 4:00"]).count(css("#recipe-sourdough.is-open")) == 1
+}
+
+test "a pita can't be mixed too long before a cold oven is ready" {
+  tab = open_after([], setup: :cold_oven)
+  tab.click("Pita")
+  expect marks(tab).starts_with("×+")
+}
+
+test "the wedding cake makes two batches clash that otherwise don't" {
+  opening: List<Text> = ["sourdough 4:10", "rye 3:40"]
+  expect open_after(opening, setup: :wedding_cake).texts(css(".baker-blue .clash p"))
+    == ["Clashes with brioche", "Clashes with sourdough"]
+  expect open_after(opening).count(css(".clash p")) == 0
+}
+
+test "Swap lists keeps the kitchen's jobs, and no other bookings" {
+  tab = open_after(["sourdough 4:10", "rye 3:40"], setup: :wedding_cake)
+  pages.book_the_rest(tab)
+  pages.run_morning(tab)
+  tab.click("Swap lists")
+  expect tab.count(css(".job")) == 3 and tab.count(css(".block")) == 0
+}
+
+test "the chosen kitchen's jobs are named on their equipment, and outlast a reload" {
+  tab = open_tab("/")
+  expect tab.count(css(".job")) == 0
+  pages.deal_new(tab, ["Wedding cake"])
+  tab.reload()
+  expect tab.texts(css(".job")) == ["Wedding cake", "Wedding cake", "Wedding cake"]
+  expect label_of(tab, ".station-bench .job") == "Wedding cake: the shop’s job 5:40–6:20"
+  expect tab.attribute(css(".station-oven .job"), "style") == "left: 37.5%; width: 12.5%;"
+
+  pages.deal_new(tab, ["Cold oven"])
+  expect tab.texts(css(".station-oven .job")) == ["Warming up"] and tab.count(css(".job")) == 1
+  pages.deal_new(tab, [])
+  expect tab.count(css(".job")) == 0
+}
