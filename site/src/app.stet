@@ -14,8 +14,8 @@ import ./views/recipe_rows { RecipeRows }
 import ./views/track { Playhead }
 import ./views/verdict { Verdict }
 
-// Nothing is saved except by a function that first checks that this tab has seen the saved round.
-claim never uses Storage.set except [session.book, session.replace_round]
+// Nothing is saved except by a function that first checks that this tab has seen the saved match.
+claim never uses Storage.set except [session.book, session.replace_match]
 
 type Dialog = new_morning | help
 

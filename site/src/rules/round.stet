@@ -1,4 +1,4 @@
-// A round is all that's saved of a game: who plays, their lists, the kitchen and the moves so far.
+// A round is what's saved of a morning: who plays, their lists, the kitchen and the moves so far.
 import json { Json }
 import ./batch { Baker }
 import ./deal { Deal }
@@ -39,7 +39,7 @@ spec fn Round.game_after(self, count: Int) -> Game? {
   (try @game_after(count - 1)).after(@moves[count - 1])
 }
 
-spec fn Round.replays(self) -> Bool { @game_after(@moves.size) is not none }
+pub spec fn Round.replays(self) -> Bool { @game_after(@moves.size) is not none }
 
 // It's none if one of the moves isn't allowed.
 pub fn Round.replay(self) -> Replay? {
@@ -76,38 +76,34 @@ proof fn a_refused_move_ends_the_replay(round: Round, count: Int, later: Int) {
   if later > count { a_refused_move_ends_the_replay(round, count, later - 1) }
 }
 
-// Saved text may have been changed by hand, so it only counts if it replays by the rules.
-pub fn read_round(text: Str) -> Round? {
-  claim if result is some(round) { round.replay() is not none }
-
-  // No round that keeps the rules is turned away, or comes back changed.
-  claim if json.try_decode<Round>(text) is some(saved) and saved.replays() { result == saved }
-
-  round = try json.try_decode<Round>(text)
-  if round.replay() is none { return none }
-  round
-}
-
-// Makes a move that was chosen while looking at `seen`. It's dropped if the round has moved on
-// since then, as it may have in another tab, or if the rules don't allow it.
-pub fn Round.play(edit self, move: Move, seen: Round) {
-  spec is_taken = old (self == seen and @replay() is some(replay) and replay.game.is_legal(move))
+// The move is dropped if the rules don't allow it.
+pub fn Round.play(edit self, move: Move) {
+  spec is_taken = old (@replay() is some(replay) and replay.game.is_legal(move))
   claim @moves == if is_taken { old @moves + [move] } else { old @moves }
   claim identical(self, Round { ..old self, moves: @moves })
   claim if old @replays() { @replays() }
 
-  if self == seen and @replay() is some(replay) and replay.game.allows(move) { @moves.push(move) }
+  if @replay() is some(replay) and replay.game.allows(move) { @moves.push(move) }
 }
 
-// Gives way to `next`, which was chosen while looking at `seen`. If the round has moved on since
-// then, it's kept as it is, so that nobody erases a game that they haven't seen.
-pub fn Round.replace(edit self, next: Round, seen: Round) -> Bool {
-  claim result == (old self == seen)
-  claim self == if result { next } else { old self }
+// Each baker's loaves in one morning.
+pub data Score { blue: Size, red: Size }
 
-  if self != seen { return false }
-  self = next
-  true
+pub fn Score.of(self, baker: Baker) -> Size {
+  if baker == :blue { @blue } else { @red }
+}
+
+// It's none until the morning's last booking.
+pub fn Round.score(self) -> Score? {
+  claim match @game_after(@moves.size) {
+    some(game) if game.turn() is none =>
+      result is some(score) and score.blue == game.loaves(:blue) and score.red == game.loaves(:red)
+    else => result is none
+  }
+
+  game = (try @replay()).game
+  if game.turn() is not none { return none }
+  Score { blue: game.loaves(:blue), red: game.loaves(:red) }
 }
 
 pub fn Round.is_person(self, baker: Baker) -> Bool { baker == :blue or @rival is none }

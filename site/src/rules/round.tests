@@ -1,18 +1,9 @@
 import random
 import ./deal { Workload }
+import ./matches { read_match }
 
-test "a move that was chosen for an earlier round is dropped, even if it's allowed now" {
-  start = Round {
-    rival: none,
-    deal: deal.even_deal([:brioche], [:rye]) else panic("both make 6 loaves"),
-  }
-
-  var round = copy start
-  round.play(Move { batch: 0, start: 0 }, start)
-  round.play(Move { batch: 1, start: 5 }, start)
-  expect round.moves == [Move { batch: 0, start: 0 }]
-  expect read_round(json.encode(round)) == round
-}
+// These tests read a round that's saved by itself, as it was before there were matches.
+fn read_round(text: Str) -> Round? { read_match(text)?.today }
 
 fn is_read(blue: [Text], red: [Text]) -> Bool {
   deal = "\{\"blue\":{json.encode(blue.list())},\"red\":{json.encode(red.list())}\}"
@@ -52,7 +43,7 @@ test "through a random round, saving loses nothing and Undo goes back to a perso
   while rng.choice(game.moves()) is some(move) {
     seen = copy round
     if rival is none or game.turn() == :blue { before_person = seen }
-    round.play(move, seen)
+    round.play(move)
     game.play(move)
     expect round.replay()?.game == game
     expect round.undone() == before_person

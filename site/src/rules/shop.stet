@@ -9,6 +9,8 @@ pub table Setup | label: Str {
   wedding_cake  | "Wedding cake"
 }
 
+pub fn Setup.next(self) -> Setup { Setup.all[(Int(self) + 1) % Setup.all.size] }
+
 // A job belongs to neither baker.
 pub data Job { name: Text, station: Station, start: Slot, length: Span }
 

@@ -44,7 +44,7 @@ task run_clock {
 }
 
 task rewind {
-  restart on session.round
+  restart on session.current_match
 
   go_to(0)
   @has_begun = false

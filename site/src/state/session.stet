@@ -1,10 +1,11 @@
-// The round that's being played, which is kept in the browser, and the rival's part in it.
+// The match that's being played, which is kept in the browser, and the rival's part in it.
 import random
 import storage
 import ../rules/deal { Workload, deal, even_deal }
 import ../rules/game { Move }
+import ../rules/matches { Match, read_match }
 import ../rules/rival { Rival }
-import ../rules/round { Round, read_round }
+import ../rules/round { Round }
 import ../rules/shop { Setup }
 
 const first_round = Round {
@@ -16,8 +17,9 @@ const first_round = Round {
 // The rival needs far less, but a person needs time to see their own booking land.
 const thinking_time = 1100ms
 
-live saved = storage.slot("round", first_round, from_text: read_round)
-pub live round = @saved.value
+live saved = storage.slot("round", Match.single(first_round), from_text: read_match)
+pub live current_match = @saved.value
+pub live round = @current_match.today
 
 // The first round is standing in for saved text that can't be read. A tab that has a round of its
 // own goes on with that, whatever is saved.
@@ -31,27 +33,30 @@ pub live is_persons_turn = @turn is some(baker) and @round.is_person(baker)
 pub live can_undo = @round.undone() is not none
 
 pub fn book(move: Move) {
-  seen = copy @round
+  seen = copy @current_match
   @saved.change(it => it.play(move, seen))
 }
 
-// Returns false if another tab has saved a round that this one missed. That round then shows here.
-fn replace_round(next: Round) -> Bool {
-  seen = copy @round
+// Returns false if another tab has saved a match that this one missed. That match then shows here.
+fn replace_match(next: Match) -> Bool {
+  seen = copy @current_match
   @saved.change(it => it.replace(next, seen))
 }
 
 pub fn undo() {
-  if @round.undone() is some(earlier) { _ = replace_round(earlier) }
+  if @current_match.undone() is some(earlier) { _ = replace_match(earlier) }
 }
 
-// Returns false if it finds a newer round, as `replace_round` does.
+// Returns false if it finds a newer match, as `replace_match` does.
 pub fn start(rival: Rival?, workload: Workload, setup: Setup) -> Bool {
   var rng = fresh_rng()
-  replace_round(Round { rival, deal: deal(workload, edit rng), setup })
+  opening = Round { rival, deal: deal(workload, edit rng), setup }
+  replace_match(@current_match.followed_by(opening, :single))
 }
 
-pub fn swap_lists() { _ = replace_round(@round.swapped()) }
+pub fn swap_lists() {
+  if @current_match.swapped() is some(next) { _ = replace_match(next) }
+}
 
 fn fresh_rng() -> random.Rng { random.new(Random.bytes(8).load_le64(0)) }
 
@@ -62,7 +67,7 @@ pub fn choice_of(rival: Rival) -> Move? {
 
 task play_for_rival {
   run while not @is_persons_turn
-  restart on @round
+  restart on @current_match
 
   rival = @round.rival else return
   await sleep(thinking_time)

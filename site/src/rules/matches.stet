@@ -1,0 +1,144 @@
+// A match is all that's saved: today's round, and the loaves of the mornings that have been left.
+import json { Json }
+import ./batch { Baker }
+import ./deal { Deal }
+import ./game { Move }
+import ./round { Round, Score }
+
+// A single morning is kept as a match of one.
+pub table MatchLength | label: Str    | mornings: Size {
+  single              | "One morning" | 1
+  two                 | "Match of 2"  | 2
+  four                | "Match of 4"  | 4
+  six                 | "Match of 6"  | 6
+}
+
+// These rules are also tested when a saved match is read, which is set aside if it breaks one.
+pub type Match {
+  pub readonly today: Round,
+  pub readonly length: MatchLength,
+  pub readonly earlier: List<Score>,
+}
+  claim @earlier.size < @length.mornings
+  // Blue opens the first morning of each pair, and Red opens the second.
+  claim @length == :single or (@today.first == :blue) == (@earlier.size % 2 == 0)
+
+// Before there were matches, a round was saved by itself.
+pub Match is Json {
+  is_saved = true
+  version = 2
+  fn upgrade(take old: Round) -> Match { Match.single(old) }
+}
+
+pub fn Match.single(take today: Round) -> Match { Match { today, length: :single, earlier: [] } }
+
+// Saved text may have been changed by hand, so it only counts if it replays by the rules.
+pub fn read_match(text: Str) -> Match? {
+  claim if result is some(found) { found.today.replay() is not none }
+
+  // No match that keeps the rules is turned away, or comes back changed.
+  claim if json.try_decode<Match>(text) is some(saved) and saved.today.replays() { result == saved }
+
+  found = try json.try_decode<Match>(text)
+  if found.today.replay() is none { return none }
+  found
+}
+
+pub fn Match.is_last_morning(self) -> Bool { @earlier.size + 1 == @length.mornings }
+
+// Makes a move that was chosen while looking at `seen`. It's dropped if the match has moved on
+// since then, as it may have in another tab, or if the rules don't allow it.
+pub fn Match.play(edit self, move: Move, seen: Match) {
+  spec is_taken =
+    old (self == seen and @today.replay() is some(replay) and replay.game.is_legal(move))
+  claim @today.moves == if is_taken { old @today.moves + [move] } else { old @today.moves }
+  claim identical(self, Match { ..old self, today: Round { ..old @today, moves: @today.moves } })
+  claim if old @today.replays() { @today.replays() }
+
+  if self == seen { @today.play(move) }
+}
+
+// Gives way to `next`, which was chosen while looking at `seen`. If the match has moved on since
+// then, it's kept as it is, so that nobody erases a game that they haven't seen.
+pub fn Match.replace(edit self, next: Match, seen: Match) -> Bool {
+  claim result == (old self == seen)
+  claim self == if result { next } else { old self }
+
+  if self != seen { return false }
+  self = next
+  true
+}
+
+// Undo never reaches an earlier morning.
+pub fn Match.undone(self) -> Match? {
+  claim result?.today == @today.undone()
+  claim if result is some(back) { back == Match { ..self, today: back.today } }
+
+  Match { ..self, today: try @today.undone() }
+}
+
+// It's none in a match of several mornings, which swaps the lists by itself.
+pub fn Match.swapped(self) -> Match? {
+  claim (result is none) == (@length != :single)
+  claim if result is some(next) { next == Match { ..self, today: @today.swapped() } }
+
+  if @length != :single { return none }
+  Match { ..self, today: @today.swapped() }
+}
+
+// It's none until today's last booking, and on the last morning. `fresh` is for a new pair.
+pub fn Match.next_morning(self, fresh: Deal) -> Match? {
+  claim (result is none) == (@today.score() is none or @earlier.size + 1 == @length.mornings)
+
+  // Today's loaves are added once, and no earlier morning changes.
+  claim if result is some(next) and @today.score() is some(score) {
+    next.earlier == @earlier + [score]
+      and next.length == @length
+      and next.today.rival == @today.rival
+      and next.today.moves.is_empty()
+  }
+
+  // A pair's second morning has its kitchen and the lists swapped. The next pair moves on.
+  claim if result?.today is some(next) {
+    if @earlier.size % 2 == 0 {
+      next.setup == @today.setup
+        and next.deal.blue == @today.deal.red
+        and next.deal.red == @today.deal.blue
+    } else {
+      Int(next.setup) == (Int(@today.setup) + 1) % 4 and next.deal == fresh
+    }
+  }
+
+  if @is_last_morning() { return none }
+  score = try @today.score()
+  today = if @today.first == :blue {
+    @today.swapped()
+  } else {
+    Round { rival: @today.rival, deal: fresh, setup: @today.setup.next() }
+  }
+
+  Match { ..self, today, earlier: @earlier + [score] }
+}
+
+// The new game that takes this one's place.
+pub fn Match.followed_by(self, take opening: Round, length: MatchLength) -> Match {
+  proved require opening.first == :blue and opening.moves.is_empty()
+  claim result.today == opening and result.length == length and result.earlier.is_empty()
+
+  Match { today: opening, length, earlier: [] }
+}
+
+// Each morning's loaves so far. Today's come last, if they're asked for and nothing's left to book.
+pub fn Match.scores(self, with_today: Bool) -> List<Score> {
+  claim result
+    == if with_today and @today.score() is some(score) { @earlier + [score] } else { @earlier }
+
+  if with_today and @today.score() is some(score) { return @earlier + [score] }
+  @earlier
+}
+
+pub fn total(scores: [Score], baker: Baker) -> Int {
+  claim result == scores.sum(score => Int(if baker == :blue { score.blue } else { score.red }))
+
+  scores.sum(score => Int(score.of(baker)))
+}

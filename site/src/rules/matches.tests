@@ -1,0 +1,77 @@
+import random { Rng }
+import ./deal { Workload }
+import ./rival { Rival }
+import ./shop { Setup }
+
+fn begin(opening: Round, length: MatchLength) -> Match {
+  Match.single(opening).followed_by(opening, length)
+}
+
+fn short_round() -> Round {
+  Round { rival: none, deal: deal.even_deal([:brioche], [:rye]) else panic("both make 6 loaves") }
+}
+
+test "a move that was chosen for an earlier round is dropped, even if it's allowed now" {
+  start = Match.single(short_round())
+  var current = copy start
+  current.play(Move { batch: 0, start: 0 }, start)
+  current.play(Move { batch: 1, start: 5 }, start)
+  expect current.today.moves == [Move { batch: 0, start: 0 }]
+  expect read_match(json.encode(current)) == current
+}
+
+test "a saved match is refused if it has too many mornings, or the wrong baker opens" {
+  text = json.encode(begin(short_round(), :two))
+  score = `{"blue":6,"red":0}`
+  red_opens = text.replace(`"first":"blue"`, `"first":"red"`)
+  expect read_match(red_opens.replace(`"earlier":[]`, "\"earlier\":[{score}]")) is not none
+  expect read_match(red_opens) is none
+  expect read_match(text.replace(`"earlier":[]`, "\"earlier\":[{score},{score}]")) is none
+}
+
+// Books at random until nothing is left, and returns each baker's loaves by their own count.
+fn play_out(edit current: Match, edit rng: Rng) -> (Int, Int) {
+  var game = current.today.replay()?.game else panic("it replays")
+  while rng.choice(game.moves()) is some(move) {
+    expect current.next_morning(current.today.deal) is none
+    expect current.scores(true) == current.earlier
+    seen = copy current
+    current.play(move, seen)
+    game.play(move)
+  }
+
+  (game.loaves(:blue), game.loaves(:red))
+}
+
+test "a random match goes by pairs, keeps every morning's loaves, and outlasts saving" (
+  rival: Rival?,
+  length: MatchLength,
+  setup: Setup,
+  seed: u32,
+) {
+  kitchens = ["Empty", "Café order", "Cold oven", "Wedding cake", "Empty", "Café order"]
+  var rng = random.new(seed)
+  var lists = deal.deal(Workload.quiet, edit rng)
+  var current = begin(Round { rival, deal: lists, setup }, length)
+  var loaves = List<(Int, Int)>()
+  for morning in 0..length.mornings {
+    is_second = morning % 2 == 1
+    expect current.today.setup.label == kitchens[Int(setup) + morning / 2]
+    expect current.today.deal == if is_second { lists.swapped() } else { lists }
+    expect (current.today.first == :red) == is_second and current.today.rival == rival
+    expect current.undone() is none
+
+    loaves.push(play_out(edit current, edit rng))
+    scores = current.scores(true)
+    expect scores.map(it => (Int(it.blue), Int(it.red))) == loaves
+    expect total(scores, :blue) == loaves.sum(it => it.0)
+    expect total(scores, :red) == loaves.sum(it => it.1)
+    expect read_match(json.encode(current)) == current
+
+    fresh = deal.deal(Workload.quiet, edit rng)
+    if is_second { lists = fresh }
+    next = current.next_morning(fresh)
+    expect (next is none) == (morning == length.mornings - 1)
+    if next is some(following) { current = copy following }
+  }
+}
