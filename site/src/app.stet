@@ -11,6 +11,7 @@ import ./views/morning_bar { MorningBar }
 import ./views/new_morning { NewMorning }
 import ./views/prompt { Prompt }
 import ./views/recipe_rows { RecipeRows }
+import ./views/scoreboard { Scoreboard }
 import ./views/track { Playhead }
 import ./views/verdict { Verdict }
 
@@ -29,6 +30,7 @@ view Page() {
         "Your saved game couldn’t be read, so this is a new one."
       </p>
     }
+    if session.current_match.length != :single { <Scoreboard/> }
     <Stage/>
     <BookingSheet/>
     if @dialog == :new_morning { <NewMorning on.close={@dialog = none}/> }

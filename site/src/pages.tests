@@ -1,8 +1,9 @@
 // Helpers for the page tests.
 import json
-import test_tabs { BrowserTab, css, open_tab, wait }
+import test_tabs { BrowserTab, css, open_blank_tab, open_tab, wait }
 import ./rules/deal { even_deal }
 import ./rules/game { Move }
+import ./rules/matches { Match, MatchLength }
 import ./rules/recipes { Bread }
 import ./rules/rival { Rival }
 import ./rules/round { Round }
@@ -50,29 +51,77 @@ pub fn open_finished(rival: Rival? = none) -> BrowserTab {
   open_round([:pita, :sourdough], [:rye, :soda], moves, rival: rival)
 }
 
-// Two people have the first round's lists. A booking such as "rye 4:10" is of that bread's next
-// step.
-pub fn open_after(bookings: [Text], setup: Setup = :empty) -> BrowserTab {
-  breads: List<Bread> = [:sourdough, :brioche, :pita, :croissant, :rye, :pretzel]
-  var moves = List<(Size, Slot)>()
-  for booking in bookings {
-    (name, time) = booking.cut(' ')
-    batch = breads.find_where(bread => bread.name == name) else panic("no bread in {booking}")
-    start = Slots.whole_morning().list().first_where(slot => time == clock_time(slot))
-      else panic("no time in {booking}")
-    moves.push((batch, start))
-  }
-
-  open_round(breads[..3], breads[3..], moves, setup: setup)
+// A booking such as "rye 4:10" is of that bread's next step.
+fn move_for(booking: Str, breads: [Bread]) -> (Size, Slot) {
+  (name, time) = booking.cut(' ')
+  batch = breads.find_where(bread => bread.name == name) else panic("no bread in {booking}")
+  start = Slots.whole_morning().list().first_where(slot => time == clock_time(slot))
+    else panic("no time in {booking}")
+  (batch, start)
 }
 
+// Two people have the first round's lists.
+pub fn open_after(bookings: [Text], setup: Setup = :empty) -> BrowserTab {
+  breads: List<Bread> = [:sourdough, :brioche, :pita, :croissant, :rye, :pretzel]
+  open_round(breads[..3], breads[3..], bookings.map(it => move_for(it, breads)), setup: setup)
+}
+
+// The baker who opens makes 8 loaves of sourdough, and the other makes 7 croissants.
+pub const game_a: List<Text> = [
+  "sourdough 3:10", "pretzel 6:20", "pita 6:40", "croissant 4:40", "sourdough 4:40",
+  "croissant 5:20", "sourdough 5:50", "rye 5:00", "brioche 5:30", "croissant 6:00",
+  "croissant 6:40",
+]
+
+// The baker who opens makes 2 pitas, and the other makes 3 pretzels.
+pub const game_b: List<Text> = [
+  "sourdough 4:50", "rye 6:50", "brioche 5:50", "pretzel 3:40", "pita 3:30", "croissant 6:30",
+  "pita 4:20", "pretzel 4:30", "pita 5:10", "pretzel 5:20",
+]
+
 // Nothing is left to book. Blue's sourdough makes 8 loaves, and Red's croissant makes 7.
-pub fn open_close_finish() -> BrowserTab {
-  open_after([
-    "sourdough 3:10", "pretzel 6:20", "pita 6:40", "croissant 4:40", "sourdough 4:40",
-    "croissant 5:20", "sourdough 5:50", "rye 5:00", "brioche 5:30", "croissant 6:00",
-    "croissant 6:40",
-  ])
+pub fn open_close_finish() -> BrowserTab { open_after(game_a) }
+
+pub fn open_saved(text: Str) -> BrowserTab {
+  tab = open_blank_tab()
+  tab.store(:local, "round", text)
+  tab.visit("/")
+  tab
+}
+
+// A match with the first round's lists, after these bookings. They're made for any rival too, and
+// each morning but the last is left. A pair always begins with the same lists.
+pub fn match_after(length: MatchLength, mornings: [List<Text>], rival: Rival? = none) -> Match {
+  lists = even_deal([:sourdough, :brioche, :pita], [:croissant, :rye, :pretzel])
+    else panic("both make 16 loaves")
+  opening = Round { rival, deal: lists }
+  var current = Match.single(opening).followed_by(opening, length)
+  for index, bookings in mornings {
+    if index > 0 {
+      current = current.next_morning(lists) else panic("the morning isn't over")
+    }
+
+    for booking in bookings {
+      seen = copy current
+      (batch, start) = move_for(booking, seen.today.deal.blue + seen.today.deal.red)
+      current.play(Move { batch, start }, seen)
+    }
+  }
+
+  current
+}
+
+pub fn open_match(length: MatchLength, mornings: [List<Text>], rival: Rival? = none) -> BrowserTab {
+  open_saved(json.encode(match_after(length, mornings, rival: rival)))
+}
+
+// Makes these bookings with the pointer.
+pub fn book(tab: BrowserTab, bookings: [Text]) {
+  for booking in bookings {
+    (batch, start) = move_for(booking, Bread.all)
+    tab.click(Bread.all[batch].label)
+    tab.click(css("#start-{start}"))
+  }
 }
 
 // Opens New morning, makes these choices and deals.

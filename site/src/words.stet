@@ -2,8 +2,9 @@
 import ./rules/batch { Baker, Batch }
 import ./rules/clashes { Pair }
 import ./rules/game { Game }
+import ./rules/matches { total }
 import ./rules/outlook { Booking, Effect, Status }
-import ./rules/round { Round }
+import ./rules/round { Round, Score }
 import ./rules/slots { slot_minutes }
 
 pub fn name(round: Round, baker: Baker) -> Str {
@@ -160,4 +161,24 @@ pub fn verdict(round: Round, game: Game) -> Text {
   winner: Baker = if blue > red { :blue } else { :red }
   wins = if is_you(round, winner) { "win" } else { "wins" }
   "{name(round, winner)} {wins}, {max(blue, red)} loaves to {min(blue, red)}."
+}
+
+pub fn match_verdict(round: Round, scores: [Score]) -> Text {
+  // The baker with more loaves in all is named as the winner, whoever won more mornings.
+  claim every baker: Baker {
+    (own, others) = (total(scores, baker), total(scores, baker.other()))
+    if own > others {
+      verb = if is_you(round, baker) { "win" } else { "wins" }
+      result == "{name(round, baker)} {verb} the match, {own} loaves to {others}."
+    } else if own == others {
+      result == "The match is tied, at {own} loaves each."
+    }
+  }
+
+  (blue, red) = (total(scores, :blue), total(scores, :red))
+  if blue == red { return "The match is tied, at {blue} loaves each." }
+
+  winner: Baker = if blue > red { :blue } else { :red }
+  wins = if is_you(round, winner) { "win" } else { "wins" }
+  "{name(round, winner)} {wins} the match, {max(blue, red)} loaves to {min(blue, red)}."
 }

@@ -43,6 +43,15 @@ pub fn even_deal(blue: [Bread], red: [Bread]) -> Deal? {
   Deal { blue, red }
 }
 
+// Lists of some other length can only have been saved by hand.
+pub fn Deal.workload(self) -> Workload {
+  claim every workload: Workload {
+    if workload.recipes_each == @blue.size { result == workload }
+  }
+
+  Workload.all.first_where(it => it.recipes_each == @blue.size) else Workload.quiet
+}
+
 pub fn Deal.swapped(self) -> Deal {
   claim result.blue == @red and result.red == @blue
 

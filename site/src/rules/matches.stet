@@ -137,6 +137,16 @@ pub fn Match.scores(self, with_today: Bool) -> List<Score> {
   @earlier
 }
 
+// Every morning's loaves, from a match's last booking on. It's always none for a single morning.
+pub fn Match.final_scores(self) -> List<Score>? {
+  claim (result is not none)
+    == (@length != :single and @earlier.size + 1 == @length.mornings and @today.score() is not none)
+  claim if result is some(all) { all == @scores(true) and all.size == @length.mornings }
+
+  if @length == :single or not @is_last_morning() { return none }
+  @earlier + [try @today.score()]
+}
+
 pub fn total(scores: [Score], baker: Baker) -> Int {
   claim result == scores.sum(score => Int(if baker == :blue { score.blue } else { score.red }))
 

@@ -3,7 +3,7 @@ import random
 import storage
 import ../rules/deal { Workload, deal, even_deal }
 import ../rules/game { Move }
-import ../rules/matches { Match, read_match }
+import ../rules/matches { Match, MatchLength, read_match }
 import ../rules/rival { Rival }
 import ../rules/round { Round }
 import ../rules/shop { Setup }
@@ -48,14 +48,20 @@ pub fn undo() {
 }
 
 // Returns false if it finds a newer match, as `replace_match` does.
-pub fn start(rival: Rival?, workload: Workload, setup: Setup) -> Bool {
+pub fn start(rival: Rival?, workload: Workload, setup: Setup, length: MatchLength) -> Bool {
   var rng = fresh_rng()
   opening = Round { rival, deal: deal(workload, edit rng), setup }
-  replace_match(@current_match.followed_by(opening, :single))
+  replace_match(@current_match.followed_by(opening, length))
 }
 
 pub fn swap_lists() {
   if @current_match.swapped() is some(next) { _ = replace_match(next) }
+}
+
+pub fn next_morning() {
+  var rng = fresh_rng()
+  fresh = deal(@round.deal.workload(), edit rng)
+  if @current_match.next_morning(fresh) is some(next) { _ = replace_match(next) }
 }
 
 fn fresh_rng() -> random.Rng { random.new(Random.bytes(8).load_le64(0)) }

@@ -1,5 +1,5 @@
-import test_tabs { BrowserTab, css, open_blank_tab, open_tab, role, wait }
-import ../pages { open_round }
+import test_tabs { BrowserTab, css, open_tab, role, wait }
+import ../pages { open_round, open_saved }
 
 with test_tabs
 
@@ -105,13 +105,6 @@ test "Undo and a new morning still work when the round can't be saved" {
   if button == "Deal the recipes" { tab.click("New morning") }
   tab.click(button)
   expect tab.count(css("dialog, .block")) == 0
-}
-
-fn open_saved(text: Str) -> BrowserTab {
-  tab = open_blank_tab()
-  tab.store(:local, "round", text)
-  tab.visit("/")
-  tab
 }
 
 fn says_unreadable(tab: BrowserTab) -> Bool {

@@ -1,6 +1,7 @@
 // The dialog that deals a new morning.
 import widgets/dialog
 import ../rules/deal { Workload }
+import ../rules/matches { MatchLength }
 import ../rules/rival { Rival }
 import ../rules/shop { Setup }
 import ../scene/figure { Figure }
@@ -14,13 +15,15 @@ table reputation(rival: Rival) -> Str {
 
 pub view NewMorning(on.close) {
   var rival = session.round.rival
-  var workload = Workload.all.first_where(it => it.recipes_each == session.round.deal.blue.size)
-    else Workload.quiet
+  var workload = session.round.deal.workload()
   var setup = Setup.empty
+  var length = MatchLength.single
   var was_behind = false
+  live is_in_a_match =
+    session.current_match.length != :single and session.current_match.final_scores() is none
 
   fn start() {
-    if session.start(@rival, @workload, @setup) { on.close() } else { @was_behind = true }
+    if session.start(@rival, @workload, @setup, @length) { on.close() } else { @was_behind = true }
   }
 
   <dialog.Dialog class="wide-dialog" aria-label="A new morning" on.close={on.close()}>
@@ -66,8 +69,23 @@ pub view NewMorning(on.close) {
           }
         </div>
       </fieldset>
+      <fieldset>
+        <legend>"How many mornings?"</legend>
+        <div class="choices">
+          for length in MatchLength.all {
+            <Choice
+              group="mornings"
+              label={length.label}
+              is_chosen={@length == length}
+              on.choose={@length = length}
+            />
+          }
+        </div>
+      </fieldset>
       if @was_behind {
         <small role="alert">"There’s a newer game from another tab. Deal again to end it."</small>
+      } else if @is_in_a_match {
+        <small>"This ends the match you’re in."</small>
       } else if session.can_undo and session.turn is not none {
         <small>"This ends the game you’re in."</small>
       }
@@ -79,7 +97,7 @@ pub view NewMorning(on.close) {
   </dialog.Dialog>
 }
 
-view Choice(group: Literal, label: Str, is_chosen: Bool, children: view(), on.choose) {
+view Choice(group: Literal, label: Str, is_chosen: Bool, children: view() = view() {}, on.choose) {
   <label class="choice">
     <input
       type="radio"

@@ -15,6 +15,8 @@
 }
 
 h2 { margin: 0; font-size: 1.6rem; line-height: 2.3rem; }
+hgroup { margin: 0; }
+.match { color: var(--primary); }
 div { display: flex; gap: 0.4rem; }
 
 @keyframes rise { from { opacity: 0; transform: scale(0.7); } }

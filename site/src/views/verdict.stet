@@ -3,11 +3,24 @@ import ../state/session
 import ../words
 
 pub view Verdict(on.new_morning) {
+  current = session.current_match
+
   <section class="verdict">
-    <h2 role="alert">{words.verdict(session.round, session.game)}</h2>
+    <hgroup role="alert">
+      <h2>{words.verdict(session.round, session.game)}</h2>
+      if current.final_scores() is some(scores) {
+        <h2 class="match">{words.match_verdict(session.round, scores)}</h2>
+      }
+    </hgroup>
     <div>
-      <button on.click={session.swap_lists()}>"Swap lists"</button>
-      <button class="primary" on.click={on.new_morning()}>"Play again"</button>
+      if current.length == :single {
+        <button on.click={session.swap_lists()}>"Swap lists"</button>
+      }
+      if current.is_last_morning() {
+        <button class="primary" on.click={on.new_morning()}>"Play again"</button>
+      } else {
+        <button class="primary" on.click={session.next_morning()}>"Next morning"</button>
+      }
     </div>
   </section>
 }
