@@ -4,6 +4,8 @@ import ./rules/clashes { Pair }
 import ./rules/game { Game }
 import ./rules/matches { total }
 import ./rules/outlook { Booking, Effect, Status }
+import ./rules/record { Outcome, Record }
+import ./rules/rival { Rival }
 import ./rules/round { Round, Score }
 import ./rules/slots { slot_minutes }
 
@@ -181,4 +183,8 @@ pub fn match_verdict(round: Round, scores: [Score]) -> Text {
   winner: Baker = if blue > red { :blue } else { :red }
   wins = if is_you(round, winner) { "win" } else { "wins" }
   "{name(round, winner)} {wins} the match, {max(blue, red)} loaves to {min(blue, red)}."
+}
+
+pub fn record_against(record: Record, rival: Rival) -> Text {
+  Outcome.all.map(outcome => "{record.count(rival, outcome)} {outcome.name}").join(", ")
 }

@@ -1,8 +1,11 @@
-// A match is all that's saved: today's round, and the loaves of the mornings that have been left.
+// A match is all that's saved: today's round, the loaves of the mornings that have been left, and
+// the record of the matches before it.
 import json { Json }
 import ./batch { Baker }
 import ./deal { Deal }
 import ./game { Move }
+import ./record { Outcome, Record }
+import ./rival { Rival }
 import ./round { Round, Score }
 
 // A single morning is kept as a match of one.
@@ -18,6 +21,8 @@ pub type Match {
   pub readonly today: Round,
   pub readonly length: MatchLength,
   pub readonly earlier: List<Score>,
+  // This match only joins it on being replaced, in that same save, so it can't be counted twice.
+  past: Record = Record(),
 }
   claim @earlier.size < @length.mornings
   // Blue opens the first morning of each pair, and Red opens the second.
@@ -30,7 +35,9 @@ pub Match is Json {
   fn upgrade(take old: Round) -> Match { Match.single(old) }
 }
 
-pub fn Match.single(take today: Round) -> Match { Match { today, length: :single, earlier: [] } }
+pub fn Match.single(take today: Round, take past: Record = Record()) -> Match {
+  Match { today, length: :single, earlier: [], past }
+}
 
 // Saved text may have been changed by hand, so it only counts if it replays by the rules.
 pub fn read_match(text: Str) -> Match? {
@@ -42,6 +49,11 @@ pub fn read_match(text: Str) -> Match? {
   found = try json.try_decode<Match>(text)
   if found.today.replay() is none { return none }
   found
+}
+
+// The record outlasts a game that can't be read, so long as it can still be read itself.
+pub fn salvage_record(text: Str) -> Record? {
+  json.parse(text).at("past").decode<Record>() catch _ { return none }
 }
 
 pub fn Match.is_last_morning(self) -> Bool { @earlier.size + 1 == @length.mornings }
@@ -94,6 +106,7 @@ pub fn Match.next_morning(self, fresh: Deal) -> Match? {
   claim if result is some(next) and @today.score() is some(score) {
     next.earlier == @earlier + [score]
       and next.length == @length
+      and next.past == @past
       and next.today.rival == @today.rival
       and next.today.moves.is_empty()
   }
@@ -125,7 +138,14 @@ pub fn Match.followed_by(self, take opening: Round, length: MatchLength) -> Matc
   proved require opening.first == :blue and opening.moves.is_empty()
   claim result.today == opening and result.length == length and result.earlier.is_empty()
 
-  Match { today: opening, length, earlier: [] }
+  // The record outlasts a new game, which neither adds a match to it nor takes one off.
+  claim every rival: Rival {
+    every outcome: Outcome {
+      result.record().count(rival, outcome) == @record().count(rival, outcome)
+    }
+  }
+
+  Match { today: opening, length, earlier: [], past: @record() }
 }
 
 // Each morning's loaves so far. Today's come last, if they're asked for and nothing's left to book.
@@ -145,6 +165,34 @@ pub fn Match.final_scores(self) -> List<Score>? {
 
   if @length == :single or not @is_last_morning() { return none }
   @earlier + [try @today.score()]
+}
+
+// It's a finished match of several mornings against this rival, and that's how the person did.
+spec fn Match.counts_as(self, rival: Rival, outcome: Outcome) -> Bool {
+  scores = @final_scores() else return false
+  lead = total(scores, :blue) - total(scores, :red)
+  @today.rival == rival and match outcome {
+    :won => lead > 0
+    :lost => lead < 0
+    :tied => lead == 0
+  }
+}
+
+// The matches before this one, and this one for as long as it's finished.
+pub fn Match.record(self) -> Record {
+  claim every rival: Rival {
+    every outcome: Outcome {
+      result.count(rival, outcome) == @past.count(rival, outcome) + Int(@counts_as(rival, outcome))
+    }
+  }
+
+  var record = @past
+  if @today.rival is some(rival) and @final_scores() is some(scores) {
+    (own, rivals) = (total(scores, :blue), total(scores, :red))
+    record.add(rival, if own > rivals { :won } else if own < rivals { :lost } else { :tied })
+  }
+
+  record
 }
 
 pub fn total(scores: [Score], baker: Baker) -> Int {

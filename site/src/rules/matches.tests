@@ -1,6 +1,5 @@
 import random { Rng }
 import ./deal { Workload }
-import ./rival { Rival }
 import ./shop { Setup }
 
 fn begin(opening: Round, length: MatchLength) -> Match {
@@ -73,5 +72,42 @@ test "a random match goes by pairs, keeps every morning's loaves, and outlasts s
     next = current.next_morning(fresh)
     expect (next is none) == (morning == length.mornings - 1)
     if next is some(following) { current = copy following }
+  }
+}
+
+test "through random matches, the record has each one that was finished against a rival" (
+  games: [(Rival?, MatchLength, Bool); 4],
+  seed: u32,
+) {
+  var rng = random.new(seed)
+  var current = Match.single(short_round()), finished = List<(Rival, Outcome)>()
+  for (rival, length, is_abandoned) in games {
+    lists = deal.deal(Workload.quiet, edit rng)
+    current = current.followed_by(Round { rival, deal: lists }, length)
+    before = current.record()
+    var lead = 0
+    for morning in 0..length.mornings {
+      if morning > 0 {
+        current = current.next_morning(lists) else panic("the morning is over")
+      }
+
+      expect current.record() == before
+      (blue, red) = play_out(edit current, edit rng)
+      lead += blue - red
+    }
+
+    if is_abandoned {
+      current = current.undone() else panic("a person has booked")
+    } else if rival is some(known) and length != :single {
+      finished.push((known, if lead == 0 { :tied } else if lead > 0 { :won } else { :lost }))
+    }
+
+    current = read_match(json.encode(current)) else panic("it has just been saved")
+    for known in Rival.all {
+      for outcome in Outcome.all {
+        expect current.record().count(known, outcome)
+          == finished.count(it => it == (known, outcome))
+      }
+    }
   }
 }

@@ -3,7 +3,8 @@ import random
 import storage
 import ../rules/deal { Workload, deal, even_deal }
 import ../rules/game { Move }
-import ../rules/matches { Match, MatchLength, read_match }
+import ../rules/matches { Match, MatchLength, read_match, salvage_record }
+import ../rules/record { Record }
 import ../rules/rival { Rival }
 import ../rules/round { Round }
 import ../rules/shop { Setup }
@@ -17,7 +18,14 @@ const first_round = Round {
 // The rival needs far less, but a person needs time to see their own booking land.
 const thinking_time = 1100ms
 
-live saved = storage.slot("round", Match.single(first_round), from_text: read_match)
+const save_key = "round"
+
+var stand_in = Match.single(
+  first_round,
+  past: salvage_record(Storage.get(:local, save_key) else "") else Record(),
+)
+
+live saved = storage.slot(save_key, @stand_in, from_text: read_match)
 pub live current_match = @saved.value
 pub live round = @current_match.today
 
@@ -30,6 +38,7 @@ pub live game = @replay.game
 pub live effects = @replay.effects
 pub live turn = @game.turn()
 pub live is_persons_turn = @turn is some(baker) and @round.is_person(baker)
+pub live record = @current_match.record()
 pub live can_undo = @round.undone() is not none
 
 pub fn book(move: Move) {

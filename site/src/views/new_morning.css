@@ -21,3 +21,4 @@ fieldset { display: block; margin: 0; padding: 0; border: 0; }
 .choice svg { order: -1; width: 4.2rem; height: 4.2rem; border-radius: 50%; background: #6b5670; }
 .choice strong { font-family: var(--font-heading); font-size: 1.1rem; }
 .choice small { margin: 0; line-height: 1.25; }
+.choice .record { margin-top: auto; color: var(--ink); font-size: 0.72rem; font-weight: 700; }

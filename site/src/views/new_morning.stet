@@ -6,6 +6,7 @@ import ../rules/rival { Rival }
 import ../rules/shop { Setup }
 import ../scene/figure { Figure }
 import ../state/session
+import ../words
 
 table reputation(rival: Rival) -> Str {
   :apprentice => "The apprentice. Eager, and a little careless."
@@ -122,5 +123,10 @@ view RivalChoice(rival: Rival?, edit chosen: Rival?) {
       <Figure baker={:red} rival={rival} x={0.0} mood={:calm}/>
     </svg>
     <small>{rival.map(it => reputation(it)) else "Take turns on this screen."}</small>
+    if rival is some(known) {
+      <small class="record">
+        <span class="sr-only">"Your matches: "</span>{words.record_against(session.record, known)}
+      </small>
+    }
   </Choice>
 }
