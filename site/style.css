@@ -30,6 +30,11 @@ h2 { font-family: var(--font-heading); }
 .station-bench { --station: #8a6a0c; --station-pale: #ebcd6e; }
 .station-oven { --station: #bd4a14; --station-pale: #f7ab7c; }
 
+/* Each piece of equipment has a pattern too, which is drawn in the color of the element's text. */
+.station-mixer { --station-pattern: radial-gradient(currentcolor 1.3px, transparent 1.8px) left / 7px 7px repeat-x; }
+.station-bench { --station-pattern: linear-gradient(currentcolor 0 0) left / 100% 1.5px no-repeat; }
+.station-oven { --station-pattern: linear-gradient(to right, transparent 3.5px, currentcolor 0) left / 5px 100%; }
+
 .bakery {
   display: grid;
   grid-template-columns: minmax(0, 1fr);
@@ -84,7 +89,7 @@ h2 { font-family: var(--font-heading); }
   align-items: center;
   justify-content: space-between;
   gap: 0.75rem;
-  height: 3.6rem;
+  height: 4.6rem;
   padding: 0 0.75rem 0 1rem;
   border-bottom: 1px solid #d9c59a;
   background: white;
@@ -93,11 +98,15 @@ h2 { font-family: var(--font-heading); }
 
 .prompt strong { color: var(--baker, var(--ink)); font-family: var(--font-heading); font-size: 1.2rem; }
 .prompt p { margin: 0; color: var(--faint-ink); font-size: 0.875rem; line-height: 1.2; }
+.prompt .in-words { color: var(--ink); font-size: 0.8rem; line-height: 1rem; }
 .prompt .spoils { color: var(--alarm); font-weight: 700; }
 .prompt .controls { display: flex; flex: none; align-items: center; gap: 0.35rem; }
 
-/* A preview that's too long for the prompt hangs over the row below. */
 @media (width > 760px) {
+  .prompt:has(.in-words) { padding-top: 1.1rem; }
+  .prompt .in-words { position: absolute; top: 0.25rem; }
+
+  /* A preview that's too long for the prompt hangs over the row below. */
   .prompt [role="status"] {
     align-self: safe center;
     margin-left: -1rem;
@@ -154,6 +163,7 @@ h2 { font-family: var(--font-heading); }
 
   .prompt strong { font-size: 0.95rem; }
   .prompt p { font-size: 0.8rem; }
+  .prompt .in-words { min-height: 1lh; font-size: 0.72rem; line-height: 0.85rem; }
   .prompt .primary { flex: 1; }
   .timeline-row { grid-template-columns: minmax(0, 1fr); padding: 0 0.5rem; }
   .timeline-row button { scroll-margin-block: 0.5rem 14rem; }

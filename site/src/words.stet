@@ -4,6 +4,7 @@ import ./rules/clashes { Pair }
 import ./rules/game { Game }
 import ./rules/matches { total }
 import ./rules/outlook { Booking, Effect, Status }
+import ./rules/recipes { Recipe }
 import ./rules/record { Outcome, Record }
 import ./rules/rival { Rival }
 import ./rules/round { Round, Score }
@@ -56,6 +57,22 @@ pub fn instruction(round: Round, batch: Batch) -> Text {
   owner = opening_whose(round, batch.baker)
   minutes = step.length * slot_minutes
   "{owner} turn. The {bread_of(batch)} needs the {step.task.station.name} for {minutes} minutes."
+}
+
+// As in "Mix 20 min, rise 10–30, bake 30".
+pub fn method(recipe: Recipe) -> Text {
+  var parts = List<Text>()
+  for index, step in recipe.steps {
+    minutes = step.length * slot_minutes
+    parts.push(
+      if index == 0 { "{step.task.label} {minutes} min" } else { "{step.task.name} {minutes}" }
+    )
+    if index < recipe.steps.size - 1 {
+      parts.push("rise {step.min_rise * slot_minutes}–{step.max_rise * slot_minutes}")
+    }
+  }
+
+  parts.join(", ")
 }
 
 pub fn proposal(booking: Booking) -> Text {

@@ -27,6 +27,16 @@ h2 {
   background: var(--station-pale);
 }
 
+/* This is the key to the pattern of the equipment's bars in the recipes' rows. */
+h2::after {
+  content: "";
+  width: 1.75rem;
+  height: 9px;
+  border-radius: 5px;
+  background: var(--station-pattern), var(--station-pale);
+  color: var(--station);
+}
+
 .track { height: 2.5rem; background-color: var(--paper); box-shadow: 0 2px 0 var(--station-pale); }
 
 .block {

@@ -1,5 +1,4 @@
 // The rows for the mixer, the bench and the oven, where the bookings are made.
-import icons { Icon }
 import ../rules/game { Move }
 import ../rules/kitchen { Station }
 import ../rules/outlook { Booking }
@@ -9,6 +8,7 @@ import ../state/aim
 import ../state/playback
 import ../state/session
 import ./loaf { LoafIcon }
+import ./station_icon { StationIcon }
 import ./track { Bar, Hours }
 
 pub view Equipment() {
@@ -19,7 +19,7 @@ pub view Equipment() {
     <Hours/>
     for station in Station.all {
       <div class="timeline-row station-{station.name}" role="group" aria-label={station.label}>
-        <h2><StationIcon station={station}/>{station.label}</h2>
+        <h2><span class="station-icon"><StationIcon station={station}/></span>{station.label}</h2>
         <div class="track">
           for i, job in session.game.setup.jobs() key i {
             if job.station == station { <JobBlock job={job}/> }
@@ -39,16 +39,6 @@ pub view Equipment() {
       </div>
     }
   </section>
-}
-
-view StationIcon(station: Station) {
-  <span class="station-icon">
-    match station {
-      :mixer => <Icon name={icons.shell}/>
-      :bench => <Icon name={icons.hand}/>
-      :oven => <Icon name={icons.flame}/>
-    }
-  </span>
 }
 
 view Block(booking: Booking, ...div) {

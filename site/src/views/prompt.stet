@@ -10,6 +10,9 @@ pub view Prompt() {
   baker = session.turn else return
 
   <div class="prompt baker-{baker.name}">
+    <small class="in-words">
+      if aim.batch is some(position) { {words.method(session.game.batches[position].recipe)} }
+    </small>
     <div role="status"><Headline/><Detail/></div>
     <div class="controls">
       <button

@@ -1,4 +1,4 @@
-import test_tabs { BrowserTab, css, wait }
+import test_tabs { BrowserTab, css, open_tab, wait }
 import ../pages { open_after, prompt }
 
 with test_tabs
@@ -92,4 +92,18 @@ test "a long preview that grows over the pointer stays, and the click still book
   tab.pointer_down()
   tab.pointer_up()
   expect pages.label_of(tab, ".latest") == "Rye: baking 5:00–5:40"
+}
+
+test "the prompt spells out the recipe in hand, and none while the rival thinks" {
+  tab = open_tab("/")
+  words = css(".prompt .in-words")
+  expect tab.texts(words) == ["Mix 20 min, rise 40–70, shape 20, rise 30–60, bake 40"]
+  tab.click("Brioche")
+  tab.hover("Start at 3:40")
+  expect tab.texts(words) == ["Mix 30 min, rise 30–50, shape 10, rise 20–50, bake 30"]
+  tab.click("Start at 3:40")
+  expect tab.texts(words).join("") == ""
+
+  expect open_after(["pita 3:00"]).texts(words)
+    == ["Mix 10 min, rise 20–50, fold 10, rise 20–50, shape 20, rise 20–40, bake 20"]
 }

@@ -27,7 +27,7 @@ button:disabled { cursor: default; }
   white-space: nowrap;
 }
 
-.about :global(svg) { grid-row: span 2; }
+.about :global(.loaf-icon) { grid-row: span 2; }
 .title { display: flex; align-items: baseline; gap: 0.4rem; }
 .title strong { font-family: var(--font-heading); font-size: 1.02rem; }
 .yield { color: var(--baker); font-size: 0.75rem; font-weight: 700; }
@@ -45,17 +45,18 @@ button:disabled { cursor: default; }
 .is-safe .standing { background: #d5ecc8; color: #27591a; }
 .is-spoiled .standing { background: var(--alarm); color: white; }
 .is-spoiled :is(strong, .yield) { color: var(--faint-ink); text-decoration: line-through; }
-.is-spoiled :is(.method, .booked), .is-spoiled :global(svg) { filter: grayscale(1); opacity: 0.5; }
+.is-spoiled :is(.method, .booked), .is-spoiled :global(.loaf-icon) { filter: grayscale(1); opacity: 0.5; }
 
-.method { display: flex; align-items: center; gap: 3px; font-size: 0.68rem; }
-.method b { padding: 0 4px; border-radius: 4px; background: var(--station-pale); }
+.method { display: flex; align-items: center; gap: 2px; font-size: 0.68rem; }
+.method b { display: flex; align-items: center; gap: 1px; padding: 0 0.25em; border-radius: 4px; background: var(--station-pale); }
+.method :global(svg) { width: 1em; height: 1em; }
 .method i { color: var(--faint-ink); font-style: normal; }
 
 .track { display: flex; flex-direction: column; justify-content: center; gap: 2px; padding-block: 3px; }
 .step { position: relative; flex: 0 1 9px; }
 .booked, .window, .lost { inset-block: 0; border-radius: 5px; }
-.booked { inset-block: -1px; border-radius: 3px; background: var(--station); }
-.window { background: var(--station-pale); transition: left 0.25s, width 0.25s; }
+.booked { inset-block: -1px; border-radius: 3px; background: var(--station-pattern), var(--station); color: #fffaeeb0; }
+.window { background: var(--station-pattern), var(--station-pale); color: color-mix(in srgb, var(--station) 70%, transparent); transition: left 0.25s, width 0.25s; }
 .lost { background: repeating-linear-gradient(-55deg, var(--alarm) 0 1px, transparent 1px 5px); opacity: 0.6; }
 .in-hand .lost { background: var(--station-pale); opacity: 0.3; }
 .rise { top: -2px; bottom: 3px; border: dotted #a08d73; border-width: 0 0 2px 2px; border-bottom-left-radius: 8px; }
@@ -85,9 +86,9 @@ button:disabled { cursor: default; }
 
 @media (max-width: 760px) {
   .recipe, .recipe.in-hand:has(button:enabled) { box-shadow: inset 4px 0 var(--baker); }
-  .about { display: flex; gap: 0.3rem; padding: 0.25rem 0 0.1rem; --loaf-width: 1.5rem; }
+  .about { display: flex; flex-wrap: wrap; gap: 0 0.3rem; padding: 0.25rem 0 0.1rem; --loaf-width: 1.5rem; }
   .title strong { font-size: 0.9rem; }
-  .about .method { margin-left: auto; gap: 2px; font-size: 0.62rem; }
+  .about .method { margin-left: auto; font-size: 0.62rem; }
   .standing { position: absolute; z-index: 1; left: 0.5rem; bottom: 1px; padding: 0 0.3rem; font-size: 0.62rem; }
   .track { height: 1.7rem; gap: 1px; }
   .track:has(.epitaph) { height: 2.2rem; padding-bottom: 0.7rem; }

@@ -8,6 +8,7 @@ import ../state/aim
 import ../state/session
 import ../words
 import ./loaf { LoafIcon }
+import ./station_icon { StationIcon }
 import ./track { Bar }
 
 pub view RecipeRows(baker: Baker) {
@@ -75,6 +76,7 @@ pub view Method(recipe: Recipe) {
   <div class="method">
     for index, step in recipe.steps key index {
       <b class="station-{step.task.station.name}">
+        <StationIcon station={step.task.station}/>
         <span class="sr-only">"{step.task.label} "</span>
         "{step.length * slot_minutes}"
       </b>

@@ -113,3 +113,21 @@ test "the other baker can cause a clash, and a phone shows it clear of the bars 
 
   expect not tab.overflows_horizontally(css("html, .recipe"))
 }
+
+fn icon_in(tab: BrowserTab, selector: Str) -> Text? {
+  tab.attribute(css("{selector} svg > :first-child"), "d")
+}
+
+test "every step has the icon of its equipment, and no two of those are alike" {
+  tab = open_round([:brioche], [:rye], [])
+  var seen = Set<Text>()
+  for station in ["mixer", "bench", "oven"] {
+    icon = icon_in(tab, ".equipment .station-{station} h2") else panic("it has a path")
+    seen.add(icon)
+    for bread in ["brioche", "rye"] {
+      expect icon_in(tab, "#recipe-{bread} .method .station-{station}") == icon
+    }
+  }
+
+  expect seen.size == 3
+}
