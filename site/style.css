@@ -148,16 +148,26 @@ h2 { font-family: var(--font-heading); }
 }
 
 @media (max-width: 760px) {
+  /* While booking, the scene and the cards make way, so that the timeline fits the window. */
+  .stage.booking { order: 1; }
+
+  /* A growing prompt pushes them down, and the browser mustn't scroll the timeline to keep up. */
+  .stage, .prompt { overflow-anchor: none; }
+
+  /* The sheet fills the window, so the prompt's buttons stay still as its words grow. */
+  .booking-sheet { min-height: calc(min(100dvh, 56rem) - 2.6rem); }
+
   .prompt {
     order: 1;
+    margin-top: auto;
     top: auto;
     bottom: 0;
     flex-direction: column;
     align-items: stretch;
-    gap: 0.3rem;
+    gap: 0.2rem;
     height: auto;
     min-height: 7.2rem;
-    padding: 0.5rem 0.6rem;
+    padding: 0.4rem 0.6rem;
     box-shadow: 0 -2px 10px #0003;
   }
 
@@ -167,10 +177,15 @@ h2 { font-family: var(--font-heading); }
   .prompt .primary { flex: 1; }
   .timeline-row { grid-template-columns: minmax(0, 1fr); padding: 0 0.5rem; }
   .timeline-row button { scroll-margin-block: 0.5rem 14rem; }
-  .bakery { padding: 0.4rem 0.4rem 0.6rem; }
+  .bakery { gap: 0.4rem; padding: 0.2rem 0.4rem 0.6rem; }
   .masthead h1 { font-size: 1.15rem; }
   .masthead button { padding-inline: 0.55rem; }
   .masthead button span { position: absolute; clip-path: inset(50%); width: 1px; overflow: hidden; }
+}
+
+/* Here the whole timeline fits, so the focus has no prompt to scroll clear of. */
+@media (max-width: 760px) and (min-height: 800px) {
+  .booking-sheet:not(:has(.recipe:nth-child(4), .clash p)) .timeline-row button { scroll-margin-block: 0.5rem; }
 }
 
 @media (prefers-reduced-motion: reduce) {

@@ -66,11 +66,13 @@ h2::after {
   border-radius: 7px;
   background: var(--shop);
   color: white;
-  font-size: 0.75rem;
+  font-size: min(1vw, 0.75rem);
   font-weight: 600;
   line-height: 1.1;
   text-align: center;
 }
+
+.job-key { display: none; }
 
 .latest { z-index: 1; box-shadow: 0 0 0 2px #f2a516, 0 0 12px #f2a516; }
 
@@ -110,15 +112,18 @@ h2::after {
 
 @media (max-width: 1200px) {
   .block span { display: none; }
-  .job { font-size: 0.62rem; }
 }
 
 @media (max-width: 760px) {
+  .equipment { gap: 1px; padding: 0 0 0.3rem; }
   h2 { flex-direction: row; justify-content: start; gap: 0.3rem; padding: 2px 0; font-size: 0.8rem; }
-  .track { height: 2.2rem; }
+  .station-icon { width: 1.1rem; height: 1.1rem; }
+  .track { height: 2rem; }
   .block, .job { border-radius: 4px; }
 
-  /* A job is too narrow for its name, which goes above it, beside the equipment's. */
-  .job span { position: absolute; bottom: calc(100% + 4px); left: 0; color: var(--shop); white-space: nowrap; }
+  /* A job is too narrow for its name, which goes at the end of its equipment's heading. */
+  .job span { display: none; }
+  .job-key { position: absolute; top: 2px; right: 0.5rem; display: block; margin: 0; color: var(--shop); font-size: 0.72rem; font-weight: 600; line-height: 1.1rem; }
+  .job-key::before { content: "■ "; }
   .opening button { border-width: 1px; border-radius: 4px; font-size: 0.8rem; }
 }

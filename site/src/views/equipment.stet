@@ -18,12 +18,12 @@ pub view Equipment() {
   <section class="equipment" aria-label="The shared equipment">
     <Hours/>
     for station in Station.all {
+      jobs = session.game.setup.jobs().filter(job => job.station == station)
       <div class="timeline-row station-{station.name}" role="group" aria-label={station.label}>
         <h2><span class="station-icon"><StationIcon station={station}/></span>{station.label}</h2>
+        for job in jobs key job.start { <p class="job-key" aria-hidden="true">{job.name}</p> }
         <div class="track">
-          for i, job in session.game.setup.jobs() key i {
-            if job.station == station { <JobBlock job={job}/> }
-          }
+          for job in jobs key job.start { <JobBlock job={job}/> }
           for booking in @bookings key (booking.batch, booking.time.start) {
             if booking.task.station == station {
               <Block booking={booking} class.latest={@latest == booking}/>

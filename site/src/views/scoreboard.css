@@ -2,6 +2,7 @@
   display: flex;
   align-items: baseline;
   gap: 0 1rem;
+  margin-block: -0.2rem;
   padding: 0.2rem 0.9rem;
   border-radius: var(--radius);
   background: var(--dusk);
