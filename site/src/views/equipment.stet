@@ -89,9 +89,10 @@ view Openings(position: Size, station: Station) {
 view StartButton(start: Slot, is_doomed: Bool) {
   var is_touched = false
 
-  fn press() {
+  // A start can appear between the two clicks of a double click, such as one on Next morning.
+  fn press(click: PointerEvent) {
     aim.try_start(start)
-    if not @is_touched { aim.confirm() }
+    if not @is_touched and click.click_count <= 1 { aim.confirm() }
     @is_touched = false
   }
 
@@ -113,7 +114,7 @@ view StartButton(start: Slot, is_doomed: Bool) {
     on.pointerdown={@is_touched = event.touch}
     on.focus={aim.try_start(start)}
     on.keydown={if event.key is "Enter" | " " { book_shown(event) }}
-    on.click={press()}
+    on.click={press(event)}
   >
     if is_doomed { "×" } else { "+" }
   </button>

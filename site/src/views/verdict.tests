@@ -54,3 +54,17 @@ test "swapping lists starts the same morning from the other side" {
   wait(5s)
   expect tab.count(css(".block.baker-red")) == 1
 }
+
+test "a double click on Next morning books nothing, though a start appears under the pointer" {
+  tab = pages.open_match(:two, [pages.game_a])
+  tab.resize(640, 800)
+  pages.run_morning(tab)
+  wait(1s)
+  button = tab.bounding_box("Next morning")
+  tab.double_click("Next morning")
+  expect tab.texts(css(".scoreboard h2")) == ["Morning 2 of 2"]
+  expect tab.count(css(".block:not(.trial)")) == 0
+
+  track = tab.bounding_box(css(".equipment .station-mixer .track"))
+  expect track.y < button.y + button.height / 2.0 < track.y + track.height
+}
