@@ -186,3 +186,9 @@ test "holding an arrow goes on through the starts" {
   for _ in 0..3 { tab.key_repeat("right") }
   expect label_of(tab, ".trial") == "Sourdough: mixing 3:30–3:50"
 }
+
+test "the help explains the shop's jobs, matches and the record" {
+  tab = open_tab("/")
+  tab.click("How to play")
+  expect tab.texts(css("dialog em")) == ["at risk", "safe", "clash", "jobs", "match", "record"]
+}

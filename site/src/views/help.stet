@@ -7,7 +7,7 @@ import ./loaf { LoafIcon }
 import ./recipe_rows { Method }
 
 pub view Help(on.close) {
-  <dialog.Dialog class="wide-dialog" aria-label="The rules" on.close={on.close()}>
+  <dialog.Dialog class="wide-dialog rules" aria-label="The rules" on.close={on.close()}>
     <h2 tabindex="-1" autofocus>"How to play"</h2>
     <p>
       "You and your rival share one mixer, one bench and one oven. Take turns to book the next "
@@ -20,7 +20,8 @@ pub view Help(on.close) {
       "Rye takes 10 minutes in the " <b class="station-mixer">"mixer"</b>
       ", rises for 30 to 50, takes 10 on the " <b class="station-bench">"bench"</b>
       ", rises for 20 to 40, and spends 40 in the " <b class="station-oven">"oven"</b>
-      ". The pale bars beside a recipe are its windows: the times where each step still fits."
+      ". The pale bars beside a recipe are its windows: the times where each step still fits. "
+      "The mixer’s bars are dotted, the bench’s have a line, and the oven’s are striped."
     </p>
 
     <h3>"Get in the way"</h3>
@@ -34,6 +35,20 @@ pub view Help(on.close) {
       "Two of a baker’s batches " <em>"clash"</em>
       " when each could still be finished alone, but not both. It’s only a warning, and both stay "
       "in play until one spoils. Three batches may not all fit, though no two of them clash."
+    </p>
+
+    <h3>"Kitchens and matches"</h3>
+    <p>
+      "New morning offers four kitchens. In three, the shop has booked gray " <em>"jobs"</em>
+      " of its own. They get in the way like any booking, but take no turn, earn no loaves and "
+      "can’t be undone."
+    </p>
+    <p>
+      "A " <em>"match"</em>
+      " is 2, 4 or 6 mornings, in pairs. Blue opens the first of a pair. The second swaps the "
+      "lists, and Red opens. Each new pair has a fresh deal and the next kitchen. Most loaves in "
+      "all wins, and Undo never goes back past Next morning. New morning shows your "
+      <em>"record"</em> " of finished matches against each rival."
     </p>
 
     <h3>"Try before you book"</h3>
