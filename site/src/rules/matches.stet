@@ -86,6 +86,9 @@ pub fn Match.undone(self) -> Match? {
   claim result?.today == @today.undone()
   claim if result is some(back) { back == Match { ..self, today: back.today } }
 
+  // It takes a finished match off the record again.
+  claim if result is some(back) { back.final_scores() is none }
+
   Match { ..self, today: try @today.undone() }
 }
 

@@ -2,7 +2,8 @@
 // It's stated in terms of plans, which give a start for each step. The page never makes one.
 import ./batch { Batch, has_room, may_follow }
 import ./kitchen { Kitchen, Station }
-import ./recipes { Step }
+import ./recipes { Bread, Step }
+import ./shop { Setup }
 import ./slots { Slot, slot_count }
 
 // The plan keeps the batch's bookings, and goes on from them for as many steps as it has starts.
@@ -117,6 +118,34 @@ spec fn finished(plan: [Int], batch: Batch, kitchen: Kitchen) -> [Int] {
       and batch.can_finish(kitchen, last + 1, slot)
   ) else return []
   finished(plan + [later], batch, kitchen)
+}
+
+// No batch starts a morning spoiled. No kitchen has a job on the mixer from 3:50, on the bench from
+// 4:50 to 5:40, or in the oven from 5:50, and each of these plans keeps to those times.
+
+spec fn plan_for_any_kitchen(bread: Bread) -> [Int] {
+  match bread {
+    :pita | :pretzel | :focaccia | :rye => [10, 14, 17]
+    :soda => [14, 17]
+    :bagel | :brioche => [7, 14, 17]
+    :baguette | :challah | :sourdough => [6, 12, 17]
+    :ciabatta | :croissant => [8, 11, 14, 18]
+  }
+}
+
+pub proof fn every_recipe_fits_every_kitchen(batch: Batch, setup: Setup) {
+  require batch.starts.is_empty() and batch.recipe == batch.recipe.bread.recipe()
+  claim not batch.is_spoiled(setup.kitchen())
+
+  kitchen = setup.kitchen()
+  prove every slot in 5..slot_count { kitchen.free(:mixer).has(slot) }
+  prove every slot in 11..16 { kitchen.free(:bench).has(slot) }
+  prove every slot in 17..slot_count { kitchen.free(:oven).has(slot) }
+  prove fits(plan_for_any_kitchen(batch.recipe.bread), batch, kitchen) by {
+    cases batch.recipe.bread
+  }
+
+  spoiled_just_when_nothing_fits(batch, kitchen)
 }
 
 // What one more booking does to a batch's plans.
