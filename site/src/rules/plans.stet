@@ -141,9 +141,7 @@ pub proof fn every_recipe_fits_every_kitchen(batch: Batch, setup: Setup) {
   prove every slot in 5..slot_count { kitchen.free(:mixer).has(slot) }
   prove every slot in 11..16 { kitchen.free(:bench).has(slot) }
   prove every slot in 17..slot_count { kitchen.free(:oven).has(slot) }
-  prove fits(plan_for_any_kitchen(batch.recipe.bread), batch, kitchen) by {
-    cases batch.recipe.bread
-  }
+  prove fits(plan_for_any_kitchen(batch.recipe.bread), batch, kitchen)
 
   spoiled_just_when_nothing_fits(batch, kitchen)
 }

@@ -120,9 +120,9 @@ pub fn Round.undone(self) -> Round? {
   replay = try @replay()
   last = try replay.effects.find_last_where(effect => @is_person(effect.booking.baker))
   earlier = Round { ..self, moves: @moves[..last] }
-  proof a_refused_move_ends_the_replay(self, last, @moves.size)
+
+  // The move that's taken back was allowed, so the game wasn't over before it.
   proof a_refused_move_ends_the_replay(self, last + 1, @moves.size)
-  prove identical(earlier.game_after(last), @game_after(last))
   prove @game_after(last) is some(game) and game.is_legal(@moves[last]) and game.turn() is not none
 
   earlier
