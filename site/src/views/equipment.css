@@ -118,7 +118,7 @@ h2::after {
   .equipment { gap: 1px; padding: 0 0 0.3rem; }
   h2 { flex-direction: row; justify-content: start; gap: 0.3rem; padding: 2px 0; font-size: 0.8rem; }
   .station-icon { width: 1.1rem; height: 1.1rem; }
-  .track { height: 2rem; }
+  .track { height: 2.2rem; }
   .block, .job { border-radius: 4px; }
 
   /* A job is too narrow for its name, which goes at the end of its equipment's heading. */

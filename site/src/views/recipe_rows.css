@@ -90,7 +90,7 @@ button:disabled { cursor: default; }
   .title strong { font-size: 0.9rem; }
   .about .method { margin-left: auto; font-size: 0.62rem; }
   .standing { position: absolute; z-index: 1; left: 0.5rem; bottom: 1px; padding: 0 0.3rem; font-size: 0.62rem; }
-  .track { height: 1.7rem; gap: 1px; }
+  .track { height: 1.9rem; gap: 1px; }
   .track:has(.epitaph) { height: 2.2rem; padding-bottom: 0.7rem; }
   .epitaph { font-size: 0.72rem; }
 
