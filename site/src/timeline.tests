@@ -5,6 +5,7 @@ import ./pages
 import ./rules/batch { Batch }
 import ./rules/deal { deal }
 import ./rules/game { Game, Move }
+import ./rules/helpers { special_order }
 import ./rules/model
 import ./rules/shop { Setup }
 import ./rules/slots { clock_time }
@@ -95,9 +96,10 @@ test "through a whole game, the bars and the buttons match a search of all the p
     (4, Setup.cafe_order),
     (5, Setup.cold_oven),
     (6, Setup.wedding_cake),
+    (7, special_order(:bench, "4:10", 100)),
   )
   var rng = random.new(seed)
-  lists = deal(:quiet, edit rng)
+  lists = deal(:quiet, edit rng, setup: setup)
   var game = Game(lists.blue, lists.red, setup: setup)
   tab = pages.open_round(lists.blue, lists.red, [], setup: setup)
   while rng.choice(game.moves()) is some(move) {

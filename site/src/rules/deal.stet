@@ -2,6 +2,7 @@
 import json { Json }
 import random { Rng }
 import ./recipes { Bread }
+import ./shop { Setup }
 
 pub const most_recipes = 5
 
@@ -58,13 +59,39 @@ pub fn Deal.swapped(self) -> Deal {
   Deal { blue: @red, red: @blue }
 }
 
+// No batch of these lists would start a morning in this kitchen spoiled.
+pub fn Deal.fits(self, setup: Setup) -> Bool {
+  @blue.all(bread => setup.has_room_for(bread)) and @red.all(bread => setup.has_room_for(bread))
+}
+
+// Whether these batches can give Blue and Red this many more each, and cancel Blue's lead in
+// loaves.
+fn can_even_out(loaves: [Int], blue: Int, red: Int, lead: Int) -> Bool {
+  if blue == 0 and red == 0 { return lead == 0 }
+  if loaves.size < blue + red { return false }
+
+  (first, rest) = (loaves[0], loaves[1..])
+  (blue > 0 and can_even_out(rest, blue - 1, red, lead + first))
+    or (red > 0 and can_even_out(rest, blue, red - 1, lead - first))
+    or can_even_out(rest, blue, red, lead)
+}
+
+// Whether the recipes that fit this kitchen can make two even lists of this length.
+pub fn can_deal(workload: Workload, setup: Setup) -> Bool {
+  loaves = setup.breads().map(bread => Int(bread.recipe().loaves))
+  can_even_out(loaves, workload.recipes_each, workload.recipes_each, 0)
+}
+
 // Each list has its largest batch first.
-pub fn deal(workload: Workload, edit rng: Rng) -> Deal {
+pub fn deal(workload: Workload, edit rng: Rng, setup: Setup = :empty) -> Deal {
+  require can_deal(workload, setup)
   claim result.blue.size == workload.recipes_each and result.red.size == workload.recipes_each
+  claim result.fits(setup)
 
   count = workload.recipes_each
+  choices = setup.breads()
   loop {
-    breads = rng.sample(Bread.all, 2 * count)
+    breads = rng.sample(choices, 2 * count)
     blue = breads[..count].sorted_by(bread => -bread.recipe().loaves)
     red = breads[count..].sorted_by(bread => -bread.recipe().loaves)
     if even_deal(blue, red) is some(even) { return even }

@@ -84,6 +84,9 @@ proof fn free_time_is_clear(step: Step, start: Int, batch: Batch) {
 
 // Blue's batches come first in the list.
 pub fn Game.new(blue: [Bread], red: [Bread], first: Baker = :blue, setup: Setup = :empty) -> Game {
+  proved require every bread in blue { setup.has_room_for(bread) }
+  proved require every bread in red { setup.has_room_for(bread) }
+
   // Each baker gets the recipes that they were dealt, with nothing booked.
   claim result.batches.size == blue.size + red.size
   claim every i, bread in blue { is_fresh(result.batches[i], :blue, bread) }

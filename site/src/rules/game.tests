@@ -59,7 +59,7 @@ test "through a random game, every window matches a search of all the plans" (
   setup: Setup,
 ) {
   var rng = random.new(seed)
-  breads = rng.sample(Bread.all, 8)
+  breads = rng.sample(setup.breads(), 8)
   var game = Game(breads[..4], breads[4..], setup: setup)
   while rng.choice(game.moves()) is some(move) {
     batch = copy game.batches[move.batch]

@@ -7,6 +7,7 @@ import ./game { Move }
 import ./record { Outcome, Record }
 import ./rival { Rival }
 import ./round { Round, Score }
+import ./shop { standard_setups }
 
 // A single morning is kept as a match of one.
 pub table MatchLength | label: Str    | mornings: Size {
@@ -114,14 +115,20 @@ pub fn Match.next_morning(self, fresh: Deal) -> Match? {
       and next.today.moves.is_empty()
   }
 
-  // A pair's second morning has its kitchen and the lists swapped. The next pair moves on.
+  // A pair's second morning has its kitchen and the lists swapped. The next pair moves on,
+  // unless it has a special order.
   claim if result?.today is some(next) {
     if @earlier.size % 2 == 0 {
       next.setup == @today.setup
         and next.deal.blue == @today.deal.red
         and next.deal.red == @today.deal.blue
     } else {
-      Int(next.setup) == (Int(@today.setup) + 1) % 4 and next.deal == fresh
+      next.deal == fresh and match @today.setup {
+        :special_order(_) => next.setup == @today.setup
+        else => any i in 0..4 {
+          @today.setup == standard_setups[i] and next.setup == standard_setups[(i + 1) % 4]
+        }
+      }
     }
   }
 

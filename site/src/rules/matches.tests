@@ -50,12 +50,17 @@ test "a random match goes by pairs, keeps every morning's loaves, and outlasts s
 ) {
   kitchens = ["Empty", "Café order", "Cold oven", "Wedding cake", "Empty", "Café order"]
   var rng = random.new(seed)
-  var lists = deal.deal(Workload.quiet, edit rng)
+  var lists = deal.deal(Workload.quiet, edit rng, setup: setup)
   var current = begin(Round { rival, deal: lists, setup }, length)
   var loaves = List<(Int, Int)>()
   for morning in 0..length.mornings {
     is_second = morning % 2 == 1
-    expect current.today.setup.label == kitchens[Int(setup) + morning / 2]
+    if kitchens.find(setup.label()) is some(first) {
+      expect current.today.setup.label() == kitchens[first + morning / 2]
+    } else {
+      expect current.today.setup == setup
+    }
+
     expect current.today.deal == if is_second { lists.swapped() } else { lists }
     expect (current.today.first == :red) == is_second and current.today.rival == rival
     expect current.undone() is none
@@ -67,7 +72,7 @@ test "a random match goes by pairs, keeps every morning's loaves, and outlasts s
     expect total(scores, :red) == loaves.sum(it => it.1)
     expect read_match(json.encode(current)) == current
 
-    fresh = deal.deal(Workload.quiet, edit rng)
+    fresh = deal.deal(Workload.quiet, edit rng, setup: setup)
     if is_second { lists = fresh }
     next = current.next_morning(fresh)
     expect (next is none) == (morning == length.mornings - 1)

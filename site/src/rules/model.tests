@@ -24,6 +24,10 @@ fn is_taken(game: Game, station: Station, slot: Int) -> Bool {
     }
   }
 
+  if game.setup is :special_order(order) and order.station == station {
+    if order.start <= slot < order.start + order.length { return true }
+  }
+
   slot >= 24 or shop_has(game.setup, station, slot * 10)
 }
 

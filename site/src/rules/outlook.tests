@@ -60,7 +60,7 @@ test "through a random game, what a move squeezes matches a search of all the pl
   setup: Setup,
 ) {
   var rng = random.new(seed)
-  breads = rng.sample(Bread.all, 6)
+  breads = rng.sample(setup.breads(), 6)
   var game = Game(breads[..3], breads[3..], setup: setup)
   while rng.choice(game.moves()) is some(move) {
     before = copy game

@@ -27,12 +27,14 @@ spec fn are_still_lost(effects: [Effect], game: Game) -> Bool {
   }
 }
 
-// The game after the first `count` moves, or none if one of those isn't allowed.
+// The game after the first `count` moves. It's none if one of those isn't allowed, or if a batch
+// would start the morning spoiled.
 spec fn Round.game_after(self, count: Int) -> Game? {
   require 0 <= count <= @moves.size
   decreases count
 
   if count == 0 {
+    if not @deal.fits(@setup) { return none }
     return Game(@deal.blue, @deal.red, first: @first, setup: @setup)
   }
 
@@ -41,13 +43,16 @@ spec fn Round.game_after(self, count: Int) -> Game? {
 
 pub spec fn Round.replays(self) -> Bool { @game_after(@moves.size) is not none }
 
-// It's none if one of the moves isn't allowed.
+// It's none if the lists don't fit the kitchen, or one of the moves isn't allowed.
 pub fn Round.replay(self) -> Replay? {
   claim identical(result?.game, @game_after(@moves.size))
   claim if result is some(replay) { replay.effects.size == @moves.size }
 
   // A batch that any move is said to have spoiled still has no plan, so its epitaph stays true.
   claim if result is some(replay) { are_still_lost(replay.effects, replay.game) }
+
+  proof a_refused_move_ends_the_replay(self, 0, @moves.size)
+  if not @deal.fits(@setup) { return none }
 
   var game = Game(@deal.blue, @deal.red, first: @first, setup: @setup), effects = List<Effect>()
   for count, move in @moves {

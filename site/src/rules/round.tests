@@ -37,7 +37,12 @@ test "through a random round, saving loses nothing and Undo goes back to a perso
   seed: u32,
 ) {
   var rng = random.new(seed)
-  var round = Round { rival, deal: deal.deal(workload, edit rng), first, setup }
+  lists = deal.deal(
+    if deal.can_deal(workload, setup) { workload } else { :quiet },
+    edit rng,
+    setup: setup,
+  )
+  var round = Round { rival, deal: lists, first, setup }
   var game = Game(round.deal.blue, round.deal.red, first: first, setup: setup)
   var before_person: Round? = none
   while rng.choice(game.moves()) is some(move) {
@@ -55,4 +60,23 @@ test "through a random round, saving loses nothing and Undo goes back to a perso
   for position, batch in game.batches {
     expect effects.count(effect => effect.spoiled.has(position)) == Int(not batch.is_booked())
   }
+}
+
+fn is_read_with_order(station: Str, start: Int, length: Int) -> Bool {
+  order = json.fill(`{"station": ?, "start": ?, "length": ?}`, station, start, length)
+  lists = `{"blue":["sourdough"],"red":["rye","pita"]}`
+  read_round("\{\"deal\":{lists},\"setup\":\{\"special_order\":{order}\}\}") is not none
+}
+
+// An order has to be 10 to 120 minutes long, end by 7:00, and leave room for the sourdough.
+test is_read_with_order {
+  "oven", 0, 12  => true
+  "oven", 0, 13  => false
+  "oven", 0, 0   => false
+  "oven", -1, 3  => false
+  "oven", 21, 3  => true
+  "oven", 22, 3  => false
+  "mixer", 0, 9  => true
+  "mixer", 0, 10 => false
+  "sink", 0, 1   => false
 }

@@ -1,15 +1,37 @@
 // The kitchens that a morning can be played in, by the jobs that the shop has booked for itself.
+import ./batch { Batch }
 import ./kitchen { Kitchen, Station }
-import ./slots { Slot, Span, Stretch }
+import ./recipes { Bread }
+import ./slots { Slot, Span, Stretch, slot_count }
 
-pub table Setup | label: Str {
-  empty         | "Empty"
-  cafe_order    | "Café order"
-  cold_oven     | "Cold oven"
-  wedding_cake  | "Wedding cake"
+pub const longest_order = 12
+
+pub type OrderLength = Int where 1 <= it <= longest_order
+
+// A job that the person puts where they like. It's finished by the time that the shop opens.
+pub data Order { station: Station, start: Slot, length: OrderLength }
+  where start + length <= slot_count
+
+pub type Setup = empty | cafe_order | cold_oven | wedding_cake | special_order(Order)
+
+pub const standard_setups: List<Setup> = [:empty, :cafe_order, :cold_oven, :wedding_cake]
+
+pub table Setup.label(self) -> Str {
+  :empty            => "Empty"
+  :cafe_order       => "Café order"
+  :cold_oven        => "Cold oven"
+  :wedding_cake     => "Wedding cake"
+  :special_order(_) => "Special order"
 }
 
-pub fn Setup.next(self) -> Setup { Setup.all[(Int(self) + 1) % Setup.all.size] }
+// The kitchen for a match's next pair of mornings.
+pub table Setup.next(self) -> Setup {
+  :empty                => :cafe_order
+  :cafe_order           => :cold_oven
+  :cold_oven            => :wedding_cake
+  :wedding_cake         => :empty
+  :special_order(order) => :special_order(order)
+}
 
 // A job belongs to neither baker.
 pub data Job { name: Text, station: Station, start: Slot, length: Span }
@@ -23,13 +45,16 @@ fn job(name: Str, station: Station, start: Slot, length: Span) -> Job {
 pub fn Setup.jobs(self) -> List<Job> {
   match self {
     :empty => []
-    :cafe_order => [job(@label, :mixer, 3, 2), job(@label, :bench, 9, 2), job(@label, :oven, 15, 2)]
+    :cafe_order => [
+      job(@label(), :mixer, 3, 2), job(@label(), :bench, 9, 2), job(@label(), :oven, 15, 2),
+    ]
     :cold_oven => [job("Warming up", :oven, 0, 12)]
     :wedding_cake => [
-      job(@label, :mixer, 0, 2),
-      job(@label, :oven, 9, 3),
-      job(@label, :bench, 16, 4),
+      job(@label(), :mixer, 0, 2),
+      job(@label(), :oven, 9, 3),
+      job(@label(), :bench, 16, 4),
     ]
+    :special_order(order) => [job(@label(), order.station, order.start, order.length)]
   }
 }
 
@@ -51,3 +76,11 @@ pub fn Setup.kitchen(self) -> Kitchen {
 
   kitchen
 }
+
+// A long special order can leave a recipe no room, even before anything is booked.
+pub fn Setup.has_room_for(self, bread: Bread) -> Bool {
+  not Batch(:blue, bread.recipe()).is_spoiled(@kitchen())
+}
+
+// The recipes that may be dealt in this kitchen.
+pub fn Setup.breads(self) -> List<Bread> { Bread.all.filter(bread => @has_room_for(bread)) }

@@ -1,5 +1,6 @@
-import ./batch { Batch }
-import ./recipes { Bread }
+import ./game { Game }
+import ./helpers { every_special_order, special_order }
+import ./model
 
 fn times_of(setup: Setup) -> Text {
   setup.jobs().map(job => "{job.station.name} {job.time().clock_times()}").join(", ")
@@ -14,6 +15,20 @@ test times_of {
   :wedding_cake => "mixer 3:00–3:20, oven 4:30–5:00, bench 5:40–6:20"
 }
 
-test "every recipe fits in every kitchen" {
-  expect not Batch(:blue, each(Bread.all).recipe()).is_spoiled(each(Setup.all).kitchen())
+test "every recipe fits in every standard kitchen" {
+  expect not Batch(:blue, each(Bread.all).recipe()).is_spoiled(each(standard_setups).kitchen())
+}
+
+expect times_of(special_order(:bench, "6:30", 30)) == "bench 6:30–7:00"
+
+test "the recipes that fit around each special order match a search of all the plans" {
+  set_time_limit(120s)
+  orders = every_special_order()
+  for setup in orders {
+    game = Game([], [], setup: setup)
+    expect setup.breads()
+      == Bread.all.filter(bread => not model.plans_of(game, Batch(:red, bread.recipe())).is_empty())
+  }
+
+  expect orders.size == 666 and orders.count(setup => setup.breads() != Bread.all) == 37
 }

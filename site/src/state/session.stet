@@ -1,7 +1,7 @@
 // The match that's being played, which is kept in the browser, and the rival's part in it.
 import random
 import storage
-import ../rules/deal { Workload, deal, even_deal }
+import ../rules/deal { Workload, can_deal, deal, even_deal }
 import ../rules/game { Move }
 import ../rules/matches { Match, MatchLength, read_match, salvage_record }
 import ../rules/record { Record }
@@ -59,7 +59,7 @@ pub fn undo() {
 // Returns false if it finds a newer match, as `replace_match` does.
 pub fn start(rival: Rival?, workload: Workload, setup: Setup, length: MatchLength) -> Bool {
   var rng = fresh_rng()
-  opening = Round { rival, deal: deal(workload, edit rng), setup }
+  opening = Round { rival, deal: deal(workload, edit rng, setup: setup), setup }
   replace_match(@current_match.followed_by(opening, length))
 }
 
@@ -69,7 +69,15 @@ pub fn swap_lists() {
 
 pub fn next_morning() {
   var rng = fresh_rng()
-  fresh = deal(@round.deal.workload(), edit rng)
+  (workload, setup) = (@round.deal.workload(), @round.setup.next())
+
+  // Only lists that were saved by hand can fit a kitchen that has no deal of their length.
+  fresh = if can_deal(workload, setup) {
+    deal(workload, edit rng, setup: setup)
+  } else {
+    @round.deal
+  }
+
   if @current_match.next_morning(fresh) is some(next) { _ = replace_match(next) }
 }
 

@@ -149,3 +149,35 @@ test "an open game goes on if its save turns unreadable, and isn't called a new 
   tab.reload()
   expect tab.count(css(".block")) == 5 and not says_unreadable(tab)
 }
+
+test "a match that was saved before special orders loads as it was" {
+  tab = open_saved(
+    `{"stet_version":2,"today":{"rival":"baker","deal":{"blue":["baguette","soda","focaccia"],`
+      + `"red":["ciabatta","bagel","pretzel"]},"first":"red","moves":[{"batch":4,"start":10},`
+      + `{"batch":0,"start":0},{"batch":4,"start":16}],"setup":"cafe_order"},"length":"four",`
+      + `"earlier":[{"blue":5,"red":12}],"past":{"counts":[[["baker","won"],1]]}}`
+  )
+  expect tab.count(role(:alert)) == 0
+  expect tab.texts(css(".scoreboard"))
+    == ["Morning 2 of 4 Kitchen: Café order Morning 1: 5–12 Total You 5 Odile 12"]
+  expect tab.count(css(".job")) == 3 and tab.count(css(".block")) == 3
+  expect pages.label_of(tab, ".station-oven .job") == "Café order: the shop’s job 5:30–5:50"
+  expect pages.label_of(tab, ".station-bench .block") == "Bagel: shaping 5:40–6:00"
+  tab.click("New morning")
+  expect tab.texts(css(".record"))[1] == "Your matches: 1 won, 0 lost, 0 tied"
+}
+
+test "lists that were saved by hand are played again if their order has no deal of their length" {
+  // Five recipes against four fit around this order, but no five against five do.
+  tab = open_saved(
+    `{"stet_version":2,"length":"four","earlier":[{"blue":5,"red":12}],"today":{"first":"red",`
+      + `"deal":{"blue":["ciabatta","bagel","soda","pretzel","focaccia"],`
+      + `"red":["brioche","rye","baguette","pita"]},`
+      + `"setup":{"special_order":{"station":"mixer","start":0,"length":12}}}}`
+  )
+  lists = tab.texts(css(".title strong"))
+  pages.book_the_rest(tab)
+  pages.run_morning(tab)
+  tab.click("Next morning")
+  expect tab.is_visible("Morning 3 of 4") and tab.texts(css(".title strong")) == lists
+}

@@ -1,5 +1,6 @@
 import test_tabs { BrowserTab, css, open_tab }
 import ../pages { label_of, open_after }
+import ../rules/helpers { special_order }
 
 with test_tabs
 
@@ -59,4 +60,25 @@ test "the chosen kitchen's jobs are named on their equipment, and outlast a relo
   expect tab.texts(css(".station-oven .job")) == ["Warming up"] and tab.count(css(".job")) == 1
   pages.deal_new(tab, [])
   expect tab.count(css(".job")) == 0
+}
+
+test "a special order takes starts from the sourdough" {
+  expect marks(open_after([], setup: special_order(:mixer, "4:00", 30)))
+    == "+++++....+×××××××××××××."
+  expect marks(open_after([], setup: special_order(:oven, "6:30", 30)))
+    == "+++++++××××××××××××××××."
+}
+
+test "a special order puts a batch at risk, gets no blame and outlasts Undo" {
+  opening: List<Text> = ["sourdough 3:00", "rye 3:20", "pita 3:50"]
+  tab = open_after(opening, setup: special_order(:bench, "4:30", 20))
+  expect tab.texts(css("#recipe-sourdough .standing")) == ["At risk"]
+  pages.book(tab, ["rye 4:10"])
+  expect tab.texts(css("#recipe-sourdough .standing")) == ["Spoiled"]
+  expect tab.texts(css(".epitaph")) == ["Shut out by Red’s rye (bench, 4:10–4:20)"]
+
+  tab.click("Undo")
+  expect tab.count(css(".station-bench .block:not(.trial)")) == 0
+  expect tab.count(css(".block:not(.trial)")) == 3
+  expect label_of(tab, ".station-bench .job") == "Special order: the shop’s job 4:30–4:50"
 }

@@ -3,7 +3,7 @@ import widgets/dialog
 import ../rules/deal { Workload }
 import ../rules/matches { MatchLength }
 import ../rules/rival { Rival }
-import ../rules/shop { Setup }
+import ../rules/shop { Setup, standard_setups }
 import ../scene/figure { Figure }
 import ../state/session
 import ../words
@@ -55,10 +55,10 @@ pub view NewMorning(on.close) {
       <fieldset>
         <legend>"What has the shop booked?"</legend>
         <div class="choices">
-          for setup in Setup.all {
+          for setup in standard_setups key setup.label() {
             <Choice
               group="kitchen"
-              label={setup.label}
+              label={setup.label()}
               is_chosen={@setup == setup}
               on.choose={@setup = setup}
             >
