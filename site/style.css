@@ -61,7 +61,7 @@ h2 { font-family: var(--font-heading); }
 
 .bakery > .alert { margin: 0; }
 
-.wide-dialog { width: 42rem; max-width: calc(100vw - 1.5rem); background: var(--paper); color: var(--ink); }
+.wide-dialog { width: 48rem; max-width: calc(100vw - 1.5rem); background: var(--paper); color: var(--ink); }
 .wide-dialog.rules { width: 58rem; }
 .rules .shortcuts { columns: 15rem; }
 .wide-dialog h2 { font-size: 1.6rem; }

@@ -131,6 +131,14 @@ pub fn deal_new(tab: BrowserTab, choices: [Text]) {
   tab.click("Deal the recipes")
 }
 
+// In New morning, chooses a special order.
+pub fn choose_order(tab: BrowserTab, equipment: Str, from: Str, minutes: Int) {
+  tab.click("Special order")
+  tab.type("Equipment", equipment)
+  tab.type("From", from)
+  tab.type("For", "{minutes} minutes")
+}
+
 // Books the first start that's offered until nothing is left, and waits for any rival.
 pub fn book_the_rest(tab: BrowserTab) {
   while not tab.is_visible("Run the morning") {

@@ -1,13 +1,15 @@
 // The sentences that the page says about a round.
 import ./rules/batch { Baker, Batch }
 import ./rules/clashes { Pair }
+import ./rules/deal { Workload }
 import ./rules/game { Game }
 import ./rules/matches { total }
 import ./rules/outlook { Booking, Effect, Status }
-import ./rules/recipes { Recipe }
+import ./rules/recipes { Bread, Recipe }
 import ./rules/record { Outcome, Record }
 import ./rules/rival { Rival }
 import ./rules/round { Round, Score }
+import ./rules/shop { Setup }
 import ./rules/slots { slot_minutes }
 
 pub fn name(round: Round, baker: Baker) -> Str {
@@ -204,4 +206,18 @@ pub fn match_verdict(round: Round, scores: [Score]) -> Text {
 
 pub fn record_against(record: Record, rival: Rival) -> Text {
   Outcome.all.map(outcome => "{record.count(rival, outcome)} {outcome.name}").join(", ")
+}
+
+// Names the recipes that aren't dealt in this kitchen. It's none if there's room for them all.
+pub fn left_out(setup: Setup) -> Text? {
+  breads = Bread.all.filter(bread => not setup.has_room_for(bread))
+  if breads.is_empty() { return none }
+
+  names = listed(breads.map(bread => bread.label.lower_ascii()))
+  "The order leaves no room for {names}, which won’t be dealt."
+}
+
+pub fn no_deal(workload: Workload) -> Text {
+  "The other recipes can’t make two even lists of {workload.recipes_each}. "
+    + "Choose shorter lists, or change the order."
 }

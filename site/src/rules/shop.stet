@@ -12,6 +12,17 @@ pub type OrderLength = Int where 1 <= it <= longest_order
 pub data Order { station: Station, start: Slot, length: OrderLength }
   where start + length <= slot_count
 
+// It's none if the order would run past 7:00.
+pub fn Order.checked(station: Station, start: Slot, length: OrderLength) -> Order? {
+  claim (result is none) == (start + length > 24)
+  claim if result is some(order) {
+    order.station == station and order.start == start and order.length == length
+  }
+
+  if start + length > slot_count { return none }
+  Order { station, start, length }
+}
+
 pub type Setup = empty | cafe_order | cold_oven | wedding_cake | special_order(Order)
 
 pub const standard_setups: List<Setup> = [:empty, :cafe_order, :cold_oven, :wedding_cake]

@@ -22,3 +22,13 @@ fieldset { display: block; margin: 0; padding: 0; border: 0; }
 .choice strong { font-family: var(--font-heading); font-size: 1.1rem; }
 .choice small { margin: 0; line-height: 1.25; }
 .choice .record { margin-top: auto; color: var(--ink); font-size: 0.72rem; font-weight: 700; }
+
+.order { display: flex; flex-wrap: wrap; gap: 0.5rem; margin-top: 0.6rem; }
+.order label { flex: auto; width: auto; }
+.order-note small { display: block; margin-top: 0.4rem; }
+.order-note [role="alert"] { color: var(--alarm); font-weight: 700; }
+
+/* The fifth kitchen has a row to itself, just above its own choices. */
+@media (max-width: 760px) {
+  .choice:nth-child(5) { grid-column: 1 / -1; }
+}

@@ -1,9 +1,11 @@
 // The dialog that deals a new morning.
 import widgets/dialog
-import ../rules/deal { Workload }
+import ../rules/deal { Workload, can_deal }
+import ../rules/kitchen { Station }
 import ../rules/matches { MatchLength }
 import ../rules/rival { Rival }
-import ../rules/shop { Setup, standard_setups }
+import ../rules/shop { Order, OrderLength, Setup, longest_order, standard_setups }
+import ../rules/slots { Slot, clock_time, slot_count, slot_minutes }
 import ../scene/figure { Figure }
 import ../state/session
 import ../words
@@ -14,17 +16,41 @@ table reputation(rival: Rival) -> Str {
   :master     => "The master. Plans six bookings ahead."
 }
 
+const default_order = Order { station: :oven, start: 12, length: 3 }
+
+live opening_order = if session.round.setup is :special_order(order) {
+  order
+} else {
+  default_order
+}
+
 pub view NewMorning(on.close) {
   var rival = session.round.rival
   var workload = session.round.deal.workload()
-  var setup = Setup.empty
+
+  // It's none while Special order is chosen.
+  var standard: Setup? = Setup.empty
+  var order_station = @opening_order.station
+  var order_start: Slot = @opening_order.start
+  var order_length: OrderLength = @opening_order.length
   var length = MatchLength.single
   var was_behind = false
   live is_in_a_match =
     session.current_match.length != :single and session.current_match.final_scores() is none
 
+  // It's none if the special order would run past 7:00.
+  live setup: Setup? = if @standard is none {
+    Order.checked(@order_station, @order_start, @order_length).map(it => Setup.special_order(it))
+  } else {
+    @standard
+  }
+
   fn start() {
-    if session.start(@rival, @workload, @setup, @length) { on.close() } else { @was_behind = true }
+    // The focus brings the reason into sight, since it's just under that field.
+    chosen = @setup else return Window.focus("order-length")
+    if not can_deal(@workload, chosen) { return Window.focus("order-length") }
+
+    if session.start(@rival, @workload, chosen, @length) { on.close() } else { @was_behind = true }
   }
 
   <dialog.Dialog class="wide-dialog" aria-label="A new morning" on.close={on.close()}>
@@ -59,8 +85,8 @@ pub view NewMorning(on.close) {
             <Choice
               group="kitchen"
               label={setup.label()}
-              is_chosen={@setup == setup}
-              on.choose={@setup = setup}
+              is_chosen={@standard == setup}
+              on.choose={@standard = setup}
             >
               if setup.jobs().is_empty() { <small>"No jobs"</small> }
               for i, job in setup.jobs() key i {
@@ -68,7 +94,23 @@ pub view NewMorning(on.close) {
               }
             </Choice>
           }
+          <Choice
+            group="kitchen"
+            label="Special order"
+            is_chosen={@standard is none}
+            on.choose={@standard = none}
+          >
+            <small>"One job, where you like"</small>
+          </Choice>
         </div>
+        if @standard is none {
+          <OrderFields
+            station={edit @order_station}
+            start={edit @order_start}
+            length={edit @order_length}
+          />
+          <OrderNote setup={@setup} workload={@workload}/>
+        }
       </fieldset>
       <fieldset>
         <legend>"How many mornings?"</legend>
@@ -96,6 +138,45 @@ pub view NewMorning(on.close) {
       </footer>
     </form>
   </dialog.Dialog>
+}
+
+view OrderFields(edit station: Station, edit start: Slot, edit length: OrderLength) {
+  <div class="order">
+    <label>
+      "Equipment"
+      <select value={edit @station}>
+        for station in Station.all { <option value={station.name}>{station.label}</option> }
+      </select>
+    </label>
+    <label>
+      "From"
+      <select value={edit @start}>
+        for slot in 0..slot_count { <option value="{slot}">{clock_time(slot)}</option> }
+      </select>
+    </label>
+    <label>
+      "For"
+      <select id="order-length" value={edit @length}>
+        for slots in 1..=longest_order {
+          <option value="{slots}">"{slots * slot_minutes} minutes"</option>
+        }
+      </select>
+    </label>
+  </div>
+}
+
+// Why the order can't be dealt, or else which recipes it leaves out.
+view OrderNote(setup: Setup?, workload: Workload) {
+  <div class="order-note" aria-live="polite">
+    if setup is some(chosen) {
+      if words.left_out(chosen) is some(note) { <small>{note}</small> }
+      if not can_deal(workload, chosen) {
+        <small class="danger" role="alert">{words.no_deal(workload)}</small>
+      }
+    } else {
+      <small class="danger" role="alert">"The order has to be finished by 7:00."</small>
+    }
+  </div>
 }
 
 view Choice(group: Literal, label: Str, is_chosen: Bool, children: view() = view() {}, on.choose) {
