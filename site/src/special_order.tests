@@ -16,7 +16,8 @@ fn shown_order(tab: BrowserTab) -> List<Text> {
 }
 
 fn expect_only_job(tab: BrowserTab, station: Str, times: Str) {
-  expect tab.texts(css(".job")) == ["Special order"]
+  expect tab.count(css(".job")) == 1
+  expect tab.texts(css(".station-{station} :is(.job span, .job-key)")) == ["Special order"]
   expect label_of(tab, ".station-{station} .job") == "Special order: the shop’s job {times}"
 }
 

@@ -72,7 +72,14 @@ h2::after {
   text-align: center;
 }
 
-.job-key { display: none; }
+.job-key { position: absolute; display: none; margin: 0; color: var(--shop); font-size: 0.72rem; font-weight: 600; line-height: 1.1rem; }
+.job-key::before { content: "■ "; }
+
+/* A ten-minute job is too narrow for its name in any window, so that goes beside the heading. */
+@media (width > 760px) {
+  .job.brief span { display: none; }
+  .job-key.brief { top: 0.7rem; left: 1rem; display: block; }
+}
 
 .latest { z-index: 1; box-shadow: 0 0 0 2px #f2a516, 0 0 12px #f2a516; }
 
@@ -123,7 +130,6 @@ h2::after {
 
   /* A job is too narrow for its name, which goes at the end of its equipment's heading. */
   .job span { display: none; }
-  .job-key { position: absolute; top: 2px; right: 0.5rem; display: block; margin: 0; color: var(--shop); font-size: 0.72rem; font-weight: 600; line-height: 1.1rem; }
-  .job-key::before { content: "■ "; }
+  .job-key { top: 2px; right: 0.5rem; display: block; }
   .opening button { border-width: 1px; border-radius: 4px; font-size: 0.8rem; }
 }

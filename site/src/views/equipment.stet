@@ -21,7 +21,9 @@ pub view Equipment() {
       jobs = session.game.setup.jobs().filter(job => job.station == station)
       <div class="timeline-row station-{station.name}" role="group" aria-label={station.label}>
         <h2><span class="station-icon"><StationIcon station={station}/></span>{station.label}</h2>
-        for job in jobs key job.start { <p class="job-key" aria-hidden="true">{job.name}</p> }
+        for job in jobs key job.start {
+          <p class="job-key" class.brief={job.length == 1} aria-hidden="true">{job.name}</p>
+        }
         <div class="track">
           for job in jobs key job.start { <JobBlock job={job}/> }
           for booking in @bookings key (booking.batch, booking.time.start) {
@@ -60,6 +62,7 @@ view JobBlock(job: Job) {
   <Bar
     time={job.time()}
     class="job"
+    class.brief={job.length == 1}
     role="img"
     aria-label="{job.name}: the shop’s job {job.time().clock_times()}"
   >

@@ -82,3 +82,14 @@ test "a special order puts a batch at risk, gets no blame and outlasts Undo" {
   expect tab.count(css(".block:not(.trial)")) == 3
   expect label_of(tab, ".station-bench .job") == "Special order: the shop’s job 4:30–4:50"
 }
+
+test "a job's name is on the job if there's room, and otherwise beside its equipment" {
+  set_time_limit(120s)
+  (minutes, width) = (each(10, 20), each(390, 800, 1280))
+  tab = open_after([], setup: special_order(:bench, "6:40", minutes))
+  tab.resize(width, 800)
+  place = if minutes == 10 or width == 390 { ".job-key" } else { ".job span" }
+  expect tab.texts(css(".station-bench {place}")) == ["Special order"]
+  expect tab.texts(css(".job-key, .job span")) == ["Special order"]
+  expect not tab.overflows_horizontally(css("html, .job"))
+}
