@@ -187,8 +187,9 @@ test "holding an arrow goes on through the starts" {
   expect label_of(tab, ".trial") == "Sourdough: mixing 3:30–3:50"
 }
 
-test "the help explains the shop's jobs, matches and the record" {
+test "the help explains the shop's jobs, special orders, matches and the record" {
   tab = open_tab("/")
   tab.click("How to play")
-  expect tab.texts(css("dialog em")) == ["at risk", "safe", "clash", "jobs", "match", "record"]
+  expect tab.texts(css("dialog em"))
+    == ["at risk", "safe", "clash", "jobs", "special order", "match", "record"]
 }

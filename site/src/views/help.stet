@@ -39,15 +39,22 @@ pub view Help(on.close) {
 
     <h3>"Kitchens and matches"</h3>
     <p>
-      "New morning offers four kitchens. In three, the shop has booked gray " <em>"jobs"</em>
+      "New morning offers five kitchens. In four, the shop has booked gray " <em>"jobs"</em>
       " of its own. They get in the way like any booking, but take no turn, earn no loaves and "
       "can’t be undone."
     </p>
     <p>
+      "With a " <em>"special order"</em>
+      ", you place the only job: choose its Equipment, From when and For how long. It has to be "
+      "finished by 7:00, and stays for every morning of that game. A recipe that it leaves no "
+      "room for isn’t dealt."
+    </p>
+    <p>
       "A " <em>"match"</em>
       " is 2, 4 or 6 mornings, in pairs. Blue opens the first of a pair. The second swaps the "
-      "lists, and Red opens. Each new pair has a fresh deal and the next kitchen. Most loaves in "
-      "all wins, and Undo never goes back past Next morning. New morning shows your "
+      "lists, and Red opens. Each new pair has a fresh deal and, unless there’s a special order, "
+      "the next kitchen. Most loaves in all wins, and Undo never goes back past Next morning. "
+      "New morning shows your "
       <em>"record"</em> " of finished matches against each rival."
     </p>
 
