@@ -71,6 +71,17 @@ spec fn occupies(batch: Batch, station: Station, slot: Int) -> Bool {
   }
 }
 
+// Each booking on a special order's equipment is over before the order, or begins after it.
+pub proof fn no_booking_overlaps_the_order(game: Game, position: Size, index: Size) {
+  require position < game.batches.size and index < game.batches[position].starts.size
+  claim if game.setup is :special_order(order) {
+    batch = game.batches[position]
+    batch.recipe.steps[index].task.station != order.station
+      or end_of(batch, index) <= order.start
+      or order.start + order.length <= batch.starts[index]
+  }
+}
+
 proof fn free_time_is_clear(step: Step, start: Int, batch: Batch) {
   require every slot in start..start + step.length { not occupies(batch, step.task.station, slot) }
   claim every i in 0..batch.starts.size { is_clear_of(step, start, batch, i) }
@@ -100,7 +111,7 @@ pub fn Game.new(blue: [Bread], red: [Bread], first: Baker = :blue, setup: Setup 
   batches =
     blue.map(bread => Batch(:blue, bread.recipe())) + red.map(bread => Batch(:red, bread.recipe()))
   prove every batch in batches { not batch.is_spoiled(setup.kitchen()) } by {
-    plans.every_recipe_fits_every_kitchen(batch, setup)
+    plans.room_means_a_plan(batch, setup)
   }
 
   Game { batches, setup, kitchen: setup.kitchen(), due: first }

@@ -132,6 +132,9 @@ pub fn Match.next_morning(self, fresh: Deal) -> Match? {
     }
   }
 
+  // No morning of a match has lists that don't fit its kitchen.
+  claim if result is some(next) and fresh.fits(@today.setup.next()) { next.today.replays() }
+
   if @is_last_morning() { return none }
   score = try @today.score()
   today = if @today.first == :blue {

@@ -120,10 +120,23 @@ spec fn finished(plan: [Int], batch: Batch, kitchen: Kitchen) -> [Int] {
   finished(plan + [later], batch, kitchen)
 }
 
-// No batch starts a morning spoiled. No kitchen has a job on the mixer from 3:50, on the bench from
-// 4:50 to 5:40, or in the oven from 5:50, and each of these plans keeps to those times.
+// A kitchen has room for a recipe just when a fresh batch of it has a plan, whoever's it is.
+pub proof fn room_means_a_plan(batch: Batch, setup: Setup) {
+  require batch.starts.is_empty() and batch.recipe == batch.recipe.bread.recipe()
+  claim setup.has_room_for(batch.recipe.bread) == has_a_plan(batch, setup.kitchen())
+  claim setup.has_room_for(batch.recipe.bread) == not batch.is_spoiled(setup.kitchen())
 
-spec fn plan_for_any_kitchen(bread: Bread) -> [Int] {
+  kitchen = setup.kitchen()
+  blues = Batch(:blue, batch.recipe.bread.recipe())
+  prove every plan: List<Int> { fits(plan, batch, kitchen) == fits(plan, blues, kitchen) }
+  spoiled_just_when_nothing_fits(batch, kitchen)
+  spoiled_just_when_nothing_fits(blues, kitchen)
+}
+
+// Every recipe fits the four standard kitchens. None has a job on the mixer from 3:50, on the bench
+// from 4:50 to 5:40, or in the oven from 5:50, and each of these plans keeps to those times.
+
+spec fn plan_for_a_standard_kitchen(bread: Bread) -> [Int] {
   match bread {
     :pita | :pretzel | :focaccia | :rye => [10, 14, 17]
     :soda => [14, 17]
@@ -133,15 +146,16 @@ spec fn plan_for_any_kitchen(bread: Bread) -> [Int] {
   }
 }
 
-pub proof fn every_recipe_fits_every_kitchen(batch: Batch, setup: Setup) {
-  require batch.starts.is_empty() and batch.recipe == batch.recipe.bread.recipe()
-  claim not batch.is_spoiled(setup.kitchen())
+pub proof fn every_recipe_fits_a_standard_kitchen(bread: Bread, setup: Setup) {
+  require setup is not :special_order(_)
+  claim setup.has_room_for(bread)
 
+  batch = Batch(:blue, bread.recipe())
   kitchen = setup.kitchen()
   prove every slot in 5..slot_count { kitchen.free(:mixer).has(slot) }
   prove every slot in 11..16 { kitchen.free(:bench).has(slot) }
   prove every slot in 17..slot_count { kitchen.free(:oven).has(slot) }
-  prove fits(plan_for_any_kitchen(batch.recipe.bread), batch, kitchen)
+  prove fits(plan_for_a_standard_kitchen(bread), batch, kitchen)
 
   spoiled_just_when_nothing_fits(batch, kitchen)
 }

@@ -18,6 +18,11 @@ pub data Round {
 
 pub Round is Json
 
+// A special order is read just as it was written.
+pub proof fn the_kitchen_reads_back(round: Round) {
+  claim json.try_decode<Round>(json.encode(round))?.setup == round.setup
+}
+
 // `effects` has what each move did, in order.
 pub data Replay { game: Game, effects: List<Effect> }
 
@@ -47,6 +52,13 @@ pub spec fn Round.replays(self) -> Bool { @game_after(@moves.size) is not none }
 pub fn Round.replay(self) -> Replay? {
   claim identical(result?.game, @game_after(@moves.size))
   claim if result is some(replay) { replay.effects.size == @moves.size }
+  claim if result is some(replay) { replay.game.setup == @setup }
+
+  // No batch starts a morning spoiled, and lists that fit can always be played.
+  claim if @moves.is_empty() { (result is not none) == @deal.fits(@setup) }
+  claim if @moves.is_empty() and result is some(replay) {
+    every batch in replay.game.batches { not batch.is_spoiled(replay.game.kitchen) }
+  }
 
   // A batch that any move is said to have spoiled still has no plan, so its epitaph stays true.
   claim if result is some(replay) { are_still_lost(replay.effects, replay.game) }
@@ -135,5 +147,8 @@ pub fn Round.undone(self) -> Round? {
 
 // The same morning from the other side: each baker gets the other's list, and the other goes first.
 pub fn Round.swapped(self) -> Round {
+  claim result.setup == @setup
+  claim result.replays() == @deal.fits(@setup)
+
   Round { ..self, deal: @deal.swapped(), first: @first.other(), moves: [] }
 }

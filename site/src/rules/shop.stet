@@ -54,6 +54,13 @@ fn job(name: Str, station: Station, start: Slot, length: Span) -> Job {
 }
 
 pub fn Setup.jobs(self) -> List<Job> {
+  // A special order is its kitchen's only job, on the equipment and at the times that were chosen.
+  claim if self is :special_order(order) {
+    result.size == 1
+      and (result[0].station, result[0].start, result[0].length)
+        == (order.station, order.start, order.length)
+  }
+
   match self {
     :empty => []
     :cafe_order => [
@@ -94,4 +101,8 @@ pub fn Setup.has_room_for(self, bread: Bread) -> Bool {
 }
 
 // The recipes that may be dealt in this kitchen.
-pub fn Setup.breads(self) -> List<Bread> { Bread.all.filter(bread => @has_room_for(bread)) }
+pub fn Setup.breads(self) -> List<Bread> {
+  claim every bread: Bread { result.has(bread) == @has_room_for(bread) }
+
+  Bread.all.filter(bread => @has_room_for(bread))
+}
