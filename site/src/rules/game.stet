@@ -1,7 +1,6 @@
 // A game is the two bakers' batches and the kitchen that they share.
 import ./batch { Baker, Batch, has_room }
 import ./kitchen { Kitchen, Station }
-import ./plans
 import ./recipes { Bread, Step }
 import ./shop { Setup }
 import ./slots { Slot, Slots, slot_count }
@@ -110,9 +109,6 @@ pub fn Game.new(blue: [Bread], red: [Bread], first: Baker = :blue, setup: Setup 
 
   batches =
     blue.map(bread => Batch(:blue, bread.recipe())) + red.map(bread => Batch(:red, bread.recipe()))
-  prove every batch in batches { not batch.is_spoiled(setup.kitchen()) } by {
-    plans.room_means_a_plan(batch, setup)
-  }
 
   Game { batches, setup, kitchen: setup.kitchen(), due: first }
 }

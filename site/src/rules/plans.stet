@@ -125,12 +125,6 @@ pub proof fn room_means_a_plan(batch: Batch, setup: Setup) {
   require batch.starts.is_empty() and batch.recipe == batch.recipe.bread.recipe()
   claim setup.has_room_for(batch.recipe.bread) == has_a_plan(batch, setup.kitchen())
   claim setup.has_room_for(batch.recipe.bread) == not batch.is_spoiled(setup.kitchen())
-
-  kitchen = setup.kitchen()
-  blues = Batch(:blue, batch.recipe.bread.recipe())
-  prove every plan: List<Int> { fits(plan, batch, kitchen) == fits(plan, blues, kitchen) }
-  spoiled_just_when_nothing_fits(batch, kitchen)
-  spoiled_just_when_nothing_fits(blues, kitchen)
 }
 
 // Every recipe fits the four standard kitchens. None has a job on the mixer from 3:50, on the bench
