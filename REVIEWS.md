@@ -21,5 +21,5 @@ None of these is counted as a bug. README.md names each gap, or its cause.
 1. **Some orders that end by 7:00 aren't dealt.** The ticket says that an order goes with any length of list, drawn as usual. With the mixer from 3:00 for 120 minutes, challah and sourdough are left out, and Market day is refused. The dialog explains both. That's the price of "no batch starts a morning spoiled", and the ticket doesn't say which should give way.
 2. **A list can be impossible from the start, with no warning.** Take the oven from 5:00 for 80 minutes, where Blue has sourdough, brioche and pita. No two of them clash, but there's no way to bake all three. Blue's card says 16 in play, and no row warns. Only pairs are judged, as README.md says, but this may surprise someone who sets a friend a puzzle.
 3. **Rolling the site back ends a game with a special order.** I saved such a match, and loaded the page as built at 65ee0e2. It said that the game couldn't be read, kept the record, and set the text aside at the first booking. Going forward again didn't bring the match back.
-4. **A save that's cut short loses the whole record.** With the last character gone, 3 won against Odile became 0, and the notice spoke only of the game. A browser is unlikely to do that by itself.
+4. **A save that's cut short loses the whole record.** With the last character gone, 3 won against Odile became 0, and the notice spoke only of the game. The record's own part of the text was whole, so README.md could be read as promising to keep it. But a browser is unlikely to cut a save short.
 5. **With two tabs in sight, both may book the rival's answer.** In 28 of 60 tries, one tab showed a booking for under 50 ms, and then the other tab's in its place. The tabs always ended up agreeing, and no person's booking was lost.
