@@ -140,3 +140,36 @@ test "the record outlasts a saved game that can't be read" {
   tab.reload()
   expect records(tab) == beat_pip
 }
+
+fn open_third_morning() -> BrowserTab {
+  tab = open_match(:four, [game_a, game_b, ["sourdough 3:00", "rye 3:20"]], rival: :master)
+  tab.resize(1366, 650)
+  tab
+}
+
+fn expect_third_morning(tab: BrowserTab) {
+  expect tab.texts(css(".scoreboard h2, .totals b")) == ["Morning 3 of 4", "You 11", "Gaspard 9"]
+  expect tab.count(css(".block")) == 2
+}
+
+test "Enter on a choice leaves the dialog open, and the match as it was" {
+  tab = open_third_morning()
+  tab.click("New morning")
+  for choice in ["Gaspard", "Quiet Monday"] { tab.press_in(choice, "enter") }
+  tab.click("Special order")
+  for choice in ["Special order", "Equipment", "From", "For", "One morning"] {
+    tab.press_in(choice, "enter")
+  }
+
+  tab.click("Cancel")
+  tab.reload()
+  expect_third_morning(tab)
+}
+
+test "Enter twice on New morning leaves the dialog open, and the match as it was" {
+  tab = open_third_morning()
+  tab.press_in("New morning", "enter")
+  tab.press("enter")
+  expect tab.is_visible("Deal the recipes")
+  expect_third_morning(tab)
+}
