@@ -1,6 +1,6 @@
 import json
 import test_tabs { BrowserTab, css, open_tab, wait }
-import ../pages { game_a, game_b, open_match, open_standoff, run_morning }
+import ../pages { choose_order, game_a, game_b, open_match, open_standoff, run_morning }
 
 with test_tabs
 
@@ -172,4 +172,80 @@ test "Enter twice on New morning leaves the dialog open, and the match as it was
   tab.press("enter")
   expect tab.is_visible("Deal the recipes")
   expect_third_morning(tab)
+}
+
+const keys: List<Text> = [
+  "enter", "shift+enter", "ctrl+enter", "alt+enter", "meta+enter", "space", "left", "down", "u",
+]
+
+// This goes by the tab order, so it also tries any control that's added to the dialog.
+test "no key on any other control than Deal the recipes changes the game" {
+  set_time_limit(120s)
+  tab = if each(false, true) { open_tab("/") } else { open_match(:four, [game_a, game_b, []]) }
+  saved = tab.stored(:local, "round")
+  key = keys[each(0..keys.size)]
+  tab.click("New morning")
+  tab.click("Special order")
+  tab.focus(css("[name=rival]:checked"))
+  while not tab.is_focused("Cancel") {
+    tab.press(key)
+    expect tab.is_visible("Deal the recipes") and tab.stored(:local, "round") == saved
+    tab.press("tab")
+  }
+
+  tab.press(key)
+  expect tab.stored(:local, "round") == saved
+}
+
+test "Deal the recipes deals at a click, a tap, Enter or Space" {
+  tab = open_standoff()
+  tab.click("New morning")
+  match each("click", "tap", "enter", "space") {
+    "click" => tab.click("Deal the recipes")
+    "tap" => tab.tap("Deal the recipes")
+    key => tab.press_in("Deal the recipes", key)
+  }
+
+  expect tab.count(css("dialog, .block")) == 0
+}
+
+fn tab_to_deal(tab: BrowserTab) {
+  while not tab.is_focused("Deal the recipes") { tab.press("tab") }
+}
+
+fn is_in_sight(tab: BrowserTab, target: Str) -> Bool {
+  (box, dialog) = (tab.bounding_box(target), tab.bounding_box(css("dialog")))
+  dialog.y <= box.y and box.y + box.height <= dialog.y + dialog.height
+}
+
+const match_warning = "This ends the match you’re in."
+
+test "tabbing to Deal the recipes shows the warning, and Enter then deals once" {
+  (width, height) = each((1366, 650), (390, 800))
+  tab = open_third_morning()
+  tab.resize(width, height)
+  tab.press_in("New morning", "enter")
+  tab_to_deal(tab)
+  expect is_in_sight(tab, css("small", text: match_warning))
+
+  tab.key_down("enter")
+  dealt = tab.stored(:local, "round")
+  for _ in 0..3 { tab.key_repeat("enter") }
+  tab.key_up("enter")
+  expect tab.count(css("dialog, .scoreboard, .block")) == 0 and tab.stored(:local, "round") == dealt
+}
+
+test "in any window, every warning is in sight along with Deal the recipes" {
+  set_time_limit(120s)
+  (width, height) = each((1366, 650), (1280, 400), (740, 400), (390, 800), (360, 640))
+  tab = open_third_morning()
+  tab.resize(width, height)
+  tab.click("New morning")
+  tab.click("Market day")
+  choose_order(tab, "Mixer", "3:00", 120)
+  tab.focus("Gaspard")
+  tab_to_deal(tab)
+  expect is_in_sight(tab, "Deal the recipes")
+    and is_in_sight(tab, css("small", text: match_warning))
+  expect tab.count(css(".order-note small")) == 2 and is_in_sight(tab, css(".order-note"))
 }
