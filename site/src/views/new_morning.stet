@@ -54,7 +54,8 @@ pub view NewMorning(on.close) {
   }
 
   <dialog.Dialog class="wide-dialog" aria-label="A new morning" on.close={on.close()}>
-    <form on.submit={start()}>
+    // Enter on any choice would send the form, so dealing is left to a button that doesn't send it.
+    <form>
       <h2>"A new morning"</h2>
       <fieldset>
         <legend>"Who shares the kitchen?"</legend>
@@ -134,7 +135,7 @@ pub view NewMorning(on.close) {
       }
       <footer>
         <button type="button" on.click={on.close()}>"Cancel"</button>
-        <button class="primary">"Deal the recipes"</button>
+        <button type="button" class="primary" on.click={start()}>"Deal the recipes"</button>
       </footer>
     </form>
   </dialog.Dialog>

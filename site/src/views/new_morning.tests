@@ -183,18 +183,21 @@ test "no key on any other control than Deal the recipes changes the game" {
   set_time_limit(120s)
   tab = if each(false, true) { open_tab("/") } else { open_match(:four, [game_a, game_b, []]) }
   saved = tab.stored(:local, "round")
-  key = keys[each(0..keys.size)]
-  tab.click("New morning")
-  tab.click("Special order")
-  tab.focus(css("[name=rival]:checked"))
-  while not tab.is_focused("Cancel") {
-    tab.press(key)
-    expect tab.is_visible("Deal the recipes") and tab.stored(:local, "round") == saved
-    tab.press("tab")
-  }
+  for key in keys {
+    tab.click("New morning")
+    tab.click("Special order")
+    tab.focus(css("[name=rival]:checked"))
+    while not tab.is_focused("Cancel") {
+      tab.press(key)
+      if tab.count(css("select:open")) > 0 { tab.press("enter") }
+      expect tab.count(css("dialog")) == 1 and tab.stored(:local, "round") == saved
+      tab.press("tab")
+    }
 
-  tab.press(key)
-  expect tab.stored(:local, "round") == saved
+    tab.press(key)
+    expect tab.stored(:local, "round") == saved
+    tab.reload()
+  }
 }
 
 test "Deal the recipes deals at a click, a tap, Enter or Space" {
