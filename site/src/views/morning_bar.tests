@@ -1,0 +1,67 @@
+import test_tabs { BoundingBox, BrowserTab, css, wait }
+import ../pages
+
+with test_tabs
+
+// A Market day match of 2, which has been won against Pip. Its page is the tallest there is.
+fn open_won_match(width: Int, height: Int) -> BrowserTab {
+  pairs: List<(Int, Int)> = [
+    (5, 0), (0, 2), (5, 6), (0, 5), (5, 11), (0, 8), (6, 3), (1, 4), (7, 6), (1, 10), (8, 7),
+    (1, 15), (8, 13), (2, 9), (8, 18), (2, 15), (9, 12), (2, 20), (9, 16), (3, 13), (3, 17),
+  ]
+  moves = pairs.map(((batch, start)) => "\{\"batch\":{batch},\"start\":{start}}").join(",")
+  tab = pages.open_saved(
+    `{"stet_version":2,"length":"two","earlier":[{"blue":14,"red":9}],`
+      + `"today":{"rival":"apprentice","first":"red",`
+      + `"deal":{"blue":["croissant","challah","brioche","pretzel","focaccia"],`
+      + `"red":["sourdough","rye","ciabatta","baguette","pita"]},"moves":[`
+      + moves
+      + "]}}"
+  )
+  tab.resize(width, height)
+  tab.set_frame_rate(4)
+  tab
+}
+
+fn scroll(tab: BrowserTab, distance: Int) { tab.scroll_by(css(".prompt"), 0.0, F64(distance)) }
+
+// Returns the place where the button was.
+fn click_and_wait(tab: BrowserTab, button: Str) -> BoundingBox {
+  spot = tab.bounding_box(button)
+  tab.click(button)
+  wait(2s)
+  spot
+}
+
+fn is_clear(tab: BrowserTab, spot: BoundingBox) -> Bool {
+  not spot.overlaps(tab.bounding_box("Undo")) and not spot.overlaps(tab.bounding_box("New morning"))
+}
+
+fn is_in_sight(tab: BrowserTab, selector: Str, height: Int) -> Bool {
+  box = tab.bounding_box(css(selector))
+
+  // The page scrolls by whole pixels.
+  box.y.round() >= 0.0 and (box.y + box.height).round() <= F64(height)
+}
+
+test "at the foot of a short window, a second click where Play was pauses the morning" {
+  tab = open_won_match(1366, 650)
+  for button in ["Run the morning", "Pause"] { tab.click(button) }
+  scroll(tab, 2000)
+  _ = click_and_wait(tab, "Play")
+  tab.pointer_down()
+  tab.pointer_up()
+  expect tab.is_visible("Play") and tab.count(css(".block")) == 21
+  tab.click("New morning")
+  expect tab.texts(css(".record"))[0] == "Your matches: 1 won, 0 lost, 0 tied"
+}
+
+test "Run the morning and Replay show the bakery, but put no Undo or New morning in their place" {
+  tab = open_won_match(1366, 650)
+  for button in ["Run the morning", "Replay"] {
+    scroll(tab, 2000)
+    expect is_clear(tab, click_and_wait(tab, button))
+    expect is_in_sight(tab, ".scene", 650)
+    tab.click("Skip")
+  }
+}
