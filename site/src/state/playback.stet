@@ -14,16 +14,26 @@ pub var time = 0.0
 pub live slot: Int = @time.floor().to_int_clamped(0, slot_count)
 pub live is_over = @slot == slot_count
 
+// Running, pausing and replaying a morning never saves, so the game and the record stay as they
+// are.
 pub fn play() {
+  claim never uses Storage.set
+
   if @is_over { @time = 0.0 }
   @has_begun = true
   @is_playing = true
   Window.scroll("html", 0, 0)
 }
 
-pub fn pause() { @is_playing = false }
+pub fn pause() {
+  claim never uses Storage.set
+
+  @is_playing = false
+}
 
 pub fn go_to(wanted: Int) {
+  claim never uses Storage.set
+
   pause()
   @time = F64(wanted)
 }

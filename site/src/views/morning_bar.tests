@@ -23,7 +23,10 @@ fn open_won_match(width: Int, height: Int) -> BrowserTab {
   tab
 }
 
-fn scroll(tab: BrowserTab, distance: Int) { tab.scroll_by(css(".prompt"), 0.0, F64(distance)) }
+fn scroll_to(tab: BrowserTab, top: Int) {
+  tab.scroll_by(css(".prompt"), 0.0, -2000.0)
+  tab.scroll_by(css(".masthead"), 0.0, F64(top))
+}
 
 // Returns the place where the button was.
 fn click_and_wait(tab: BrowserTab, button: Str) -> BoundingBox {
@@ -47,7 +50,7 @@ fn is_in_sight(tab: BrowserTab, selector: Str, height: Int) -> Bool {
 test "at the foot of a short window, a second click where Play was pauses the morning" {
   tab = open_won_match(1366, 650)
   for button in ["Run the morning", "Pause"] { tab.click(button) }
-  scroll(tab, 2000)
+  scroll_to(tab, 2000)
   _ = click_and_wait(tab, "Play")
   tab.pointer_down()
   tab.pointer_up()
@@ -59,9 +62,31 @@ test "at the foot of a short window, a second click where Play was pauses the mo
 test "Run the morning and Replay show the bakery, but put no Undo or New morning in their place" {
   tab = open_won_match(1366, 650)
   for button in ["Run the morning", "Replay"] {
-    scroll(tab, 2000)
+    scroll_to(tab, 2000)
     expect is_clear(tab, click_and_wait(tab, button))
     expect is_in_sight(tab, ".scene", 650)
     tab.click("Skip")
+  }
+}
+
+test "whatever the window and its scroll, the morning's buttons leave a safe spot and the save" {
+  set_time_limit(120s)
+  (width, height) = each((1366, 650), (1280, 480), (900, 600), (740, 360), (390, 800))
+  tab = open_won_match(width, height)
+  saved = tab.stored(:local, "round")
+  for top in [0, 30, 200, 350, 2000] {
+    tab.reload()
+    for button in ["Run the morning", "Pause", "Play", "Skip", "Replay"] {
+      scroll_to(tab, top)
+      spot = click_and_wait(tab, button)
+      expect is_clear(tab, spot) and tab.stored(:local, "round") == saved
+      match button {
+        "Play" => expect tab.bounding_box("Pause") == spot
+        "Pause" => expect tab.bounding_box("Play") == spot
+        "Run the morning" | "Replay" =>
+          expect is_in_sight(tab, ".scene", height) and is_in_sight(tab, ".scoreboard", height)
+        else => {}
+      }
+    }
   }
 }
