@@ -60,7 +60,7 @@ view Masthead() {
 
 // The bakers' cards make way for the scene when the morning is played.
 view Stage() {
-  <div class="stage" class.booking={not playback.has_begun}>
+  <div id="stage" class="stage" class.booking={not playback.has_begun}>
     if not playback.has_begun { <BakerCard baker={:blue}/> }
     <Bakery/>
     if not playback.has_begun { <BakerCard baker={:red}/> }

@@ -28,8 +28,9 @@ fn scroll_to(tab: BrowserTab, top: Int) {
   tab.scroll_by(css(".masthead"), 0.0, F64(top))
 }
 
-// Returns the place where the button was.
+// Returns the place where the button was, once the pointer had been brought to it.
 fn click_and_wait(tab: BrowserTab, button: Str) -> BoundingBox {
+  tab.hover(button)
   spot = tab.bounding_box(button)
   tab.click(button)
   wait(2s)

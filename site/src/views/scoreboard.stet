@@ -10,7 +10,7 @@ pub view Scoreboard() {
 
   current = session.current_match
 
-  <section class="scoreboard" aria-label="Scoreboard">
+  <section id="scoreboard" class="scoreboard" aria-label="Scoreboard">
     <h2>"Morning {current.earlier.size + 1} of {current.length.mornings}"</h2>
     <p class="kitchen"><span class="wide-only">"Kitchen: "</span>{session.round.setup.label()}</p>
     <ol>
