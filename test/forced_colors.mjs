@@ -161,11 +161,54 @@ async function check_the_cold_oven() {
   await expect_choice_marked("One morning", "Match of 2");
 }
 
+// One bar is drawn as each kind that's on the page in turn, so a new kind is checked too.
+async function expect_kinds_apart(bars, sample, restyle) {
+  const kinds = await in_page((it) => [...new Set([...document.querySelectorAll(it)].map((bar) => bar.className))], bars);
+  const pictures = [["nothing", await picture(sample, { style: `${await attribute(sample, "style")}; visibility: hidden` })]];
+  for (const kind of kinds) pictures.push(...(await restyle(kind)));
+  for (const [index, [name, pixels]] of pictures.entries()) {
+    for (const [other, others] of pictures.slice(0, index)) expect_apart(`${name} looks like ${other}`, pixels, others, 0.1);
+  }
+}
+
+async function check_every_mark() {
+  // Trying a start adds the bars that show what it would cost.
+  await in_page(() => document.querySelector("#start-9").focus());
+  await wait_for(".trial");
+
+  const step = "#recipe-sourdough .step:last-child", bar = `${step} > :last-child`;
+  await in_page((it) => (document.querySelector(it).firstElementChild.style.visibility = "hidden"), step);
+  await expect_kinds_apart(".recipe .bar:not(.rise)", bar, async (kind) => {
+    const pictures = [];
+
+    // What's lost is hatched in the same way for all the equipment.
+    for (const station of kind.includes("lost") ? ["oven"] : ["mixer", "bench", "oven"]) {
+      await in_page((it, name) => (document.querySelector(it).className = `step station-${name}`), step, station);
+      pictures.push([`${kind} of the ${station}`, await picture(bar, { class: kind })]);
+    }
+
+    return pictures;
+  });
+
+  const block = `.equipment [aria-label^="Sourdough"]`;
+  await expect_kinds_apart(".equipment .bar:not(.opening)", block, async (kind) => [[kind, await picture(block, { class: kind })]]);
+
+  await expect_marked("#recipe-croissant", "in-hand", "", 0.003);
+  await expect_marked(".recipes.baker-red", "baker-red", "baker-blue", 0.003);
+  await expect_marked(".has-turn", "has-turn", "", 0.01);
+
+  await open_new_morning();
+  const radios = await in_page(() => [...document.querySelectorAll("[type=radio]")].map((it) => [it.name, it.ariaLabel]));
+  for (const [group, label] of radios) {
+    await expect_choice_marked(label, radios.find((other) => other[0] === group && other[1] !== label)[1]);
+  }
+}
+
 try {
   for (const theme of ["light", "dark"]) {
     for (const width of [1366, 390]) {
       scene = `${theme}, ${width} wide`;
-      for (const check of [check_the_cold_oven]) {
+      for (const check of [check_the_cold_oven, check_every_mark]) {
         await open_page(theme, width);
         await check();
         await send("Page.close");
