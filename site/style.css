@@ -190,6 +190,23 @@ h2 { font-family: var(--font-heading); }
   .booking-sheet:not(:has(.recipe:nth-child(4), .clash p)) .timeline-row button { scroll-margin-block: 0.5rem; }
 }
 
+/* Forced colors drop backgrounds and shadows, which a track and its bars are made of. So those opt
+   out, and are drawn in the theme's own colors, with a tint of their equipment's. */
+@media (forced-colors: active) {
+  [class*="station-"] {
+    --forced-solid: var(--station-pattern), color-mix(in srgb, var(--station) 40%, CanvasText);
+    --forced-pale: var(--station-pattern), color-mix(in srgb, var(--station) 25%, Canvas);
+  }
+
+  .track {
+    forced-color-adjust: none;
+    border-color: CanvasText;
+    background:
+      linear-gradient(to right, color-mix(in srgb, CanvasText 45%, Canvas) 1px, transparent 0) 0 0 / 25% 100%,
+      linear-gradient(to right, color-mix(in srgb, CanvasText 18%, Canvas) 1px, transparent 0) 0 0 / calc(100% / 24) 100%;
+  }
+}
+
 @media (prefers-reduced-motion: reduce) {
   *, *::before, *::after { animation: none !important; transition: none !important; }
 }

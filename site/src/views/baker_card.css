@@ -42,3 +42,7 @@ p {
 @media (max-width: 520px) {
   p, .remark { min-height: calc(3lh + 0.3rem); }
 }
+
+@media (forced-colors: active) {
+  .has-turn { outline: 5px solid Highlight; outline-offset: -5px; }
+}

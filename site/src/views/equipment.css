@@ -133,3 +133,15 @@ h2::after {
   .job-key { top: 2px; right: 0.5rem; display: block; }
   .opening button { border-width: 1px; border-radius: 4px; font-size: 0.8rem; }
 }
+
+@media (forced-colors: active) {
+  h2::after { background: var(--forced-pale); color: CanvasText; box-shadow: inset 0 0 0 1px var(--station); forced-color-adjust: none; }
+  .track { background-color: Canvas; box-shadow: none; }
+  .opening { forced-color-adjust: auto; }
+  .block, .job { border-color: CanvasText; }
+
+  /* A booking keeps its baker's color, and has a heavy edge on the side of that baker's rows. */
+  .block.baker-blue { border-top-width: 5px; }
+  .block.baker-red { border-bottom-width: 5px; }
+  .latest { box-shadow: 0 0 0 2px Highlight, inset 0 0 0 2px Highlight; }
+}

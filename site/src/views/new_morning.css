@@ -32,3 +32,8 @@ fieldset { display: block; margin: 0; padding: 0; border: 0; }
 @media (max-width: 760px) {
   .choice:nth-child(5) { grid-column: 1 / -1; }
 }
+
+@media (forced-colors: active) {
+  .choice:has(:checked) { border-color: Highlight; outline-color: CanvasText; background: Highlight; forced-color-adjust: none; }
+  .choice:has(:checked) :is(strong, small) { color: HighlightText; }
+}

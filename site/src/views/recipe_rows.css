@@ -98,3 +98,12 @@ button:disabled { cursor: default; }
   .clash { grid-row: 2; }
   .clash p { margin-left: 0; }
 }
+
+@media (forced-colors: active) {
+  .recipe::before { content: ""; position: absolute; z-index: 2; inset: 0 auto 0 0; width: 5px; background: var(--baker); forced-color-adjust: none; }
+  .in-hand button { border: 3px solid Highlight; outline-color: CanvasText; }
+  .booked { background: var(--forced-solid); color: Canvas; }
+  .window { background: var(--forced-pale); color: CanvasText; box-shadow: inset 0 0 0 1px var(--station); }
+  .lost { background: repeating-linear-gradient(-55deg, CanvasText 0 1px, transparent 1px 5px); }
+  .rise, .epitaph { forced-color-adjust: auto; }
+}
