@@ -181,3 +181,35 @@ test "lists that were saved by hand are played again if their order has no deal 
   tab.click("Next morning")
   expect tab.is_visible("Morning 3 of 4") and tab.texts(css(".title strong")) == lists
 }
+
+const game_lost = "Your saved game couldn’t be read, so this is a new one."
+
+const both_lost =
+  "Your saved game and your record of matches couldn’t be read, so both start afresh."
+
+const three_won = "Your matches: 3 won, 0 lost, 0 tied"
+const none_won = "Your matches: 0 won, 0 lost, 0 tied"
+
+const save_with_record = `{"stet_version":2,"today":{"rival":"baker",`
+  + `"deal":{"blue":["brioche"],"red":["rye"]},"first":"blue",`
+  + `"moves":[{"batch":0,"start":0},{"batch":1,"start":5}],"setup":"empty"},`
+  + `"length":"two","earlier":[],"past":{"counts":[[["baker","won"],3]]}}`
+
+fn odiles_record(tab: BrowserTab) -> Text {
+  tab.click("New morning")
+  shown = tab.texts(css(".record"))[1]
+  tab.click("Cancel")
+  shown
+}
+
+test "a save that's cut short, or is nonsense, says that the record is lost, until a booking" {
+  tab = open_saved(each(save_with_record.first_bytes(save_with_record.size - 1), "nonsense"))
+  expect tab.texts(role(:alert)) == [both_lost] and odiles_record(tab) == none_won
+  tab.click("Start at 3:00")
+  expect tab.count(role(:alert)) == 0
+}
+
+test "a whole save with an illegal booking loses just the game, and says just that" {
+  tab = open_saved(save_with_record.replace(`"start":5`, `"start":1`))
+  expect tab.texts(role(:alert)) == [game_lost] and odiles_record(tab) == three_won
+}
