@@ -213,3 +213,29 @@ test "a whole save with an illegal booking loses just the game, and says just th
   tab = open_saved(save_with_record.replace(`"start":5`, `"start":1`))
   expect tab.texts(role(:alert)) == [game_lost] and odiles_record(tab) == three_won
 }
+
+type Damage = cut_short | one_missing
+
+test "wherever an unreadable save is damaged, the notice names the record just when that's lost" {
+  set_time_limit(120s)
+  whole = save_with_record.replace("brioche", "muffin")
+  damage = each(Damage.cut_short, :one_missing)
+  tab = open_tab("/")
+
+  // Every character of the record is tried, and every tenth of the game before it.
+  record_at = whole.bytes.find_bytes(`"past"`) else panic("the save has a record")
+  for at in 0..whole.size {
+    if at < record_at and at % 10 != 0 { continue }
+    rest: Str = if damage == :cut_short { "" } else { whole[at + 1..] }
+    tab.store(:local, "round", "{whole[..at]}{rest}")
+    tab.reload()
+    shown = (tab.texts(role(:alert)).join(" "), odiles_record(tab))
+    expect shown == (game_lost, three_won) or shown == (both_lost, none_won)
+  }
+}
+
+test "a tab that had no save to read a record from says so if an unreadable one arrives" {
+  tab = open_tab("/")
+  tab.store(:local, "round", save_with_record.replace("brioche", "muffin"))
+  expect tab.texts(role(:alert)) == [both_lost] and odiles_record(tab) == none_won
+}
