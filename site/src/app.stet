@@ -27,7 +27,11 @@ view Page() {
     <Masthead/>
     if session.is_save_lost {
       <p class="alert warning" role="alert">
-        "Your saved game couldn’t be read, so this is a new one."
+        if session.is_record_lost {
+          "Your saved game and your record of matches couldn’t be read, so both start afresh."
+        } else {
+          "Your saved game couldn’t be read, so this is a new one."
+        }
       </p>
     }
     if session.current_match.length != :single { <Scoreboard/> }

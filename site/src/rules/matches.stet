@@ -54,7 +54,11 @@ pub fn read_match(text: Str) -> Match? {
 
 // The record outlasts a game that can't be read, so long as it can still be read itself.
 pub fn salvage_record(text: Str) -> Record? {
-  json.parse(text).at("past").decode<Record>() catch _ { return none }
+  saved = json.parse(text) catch _ { return none }
+
+  // Without its counts, a damaged record would be read as an empty one.
+  if not saved.at("past").at("counts").has_value() { return none }
+  saved.at("past").decode<Record>() catch _ { return none }
 }
 
 pub fn Match.is_last_morning(self) -> Bool { @earlier.size + 1 == @length.mornings }

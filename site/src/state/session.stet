@@ -20,10 +20,8 @@ const thinking_time = 1100ms
 
 const save_key = "round"
 
-var stand_in = Match.single(
-  first_round,
-  past: salvage_record(Storage.get(:local, save_key) else "") else Record(),
-)
+var salvaged = salvage_record(Storage.get(:local, save_key) else "")
+live stand_in = Match.single(first_round, past: @salvaged else Record())
 
 live saved = storage.slot(save_key, @stand_in, from_text: read_match)
 pub live current_match = @saved.value
@@ -32,6 +30,7 @@ pub live round = @current_match.today
 // The first round is standing in for saved text that can't be read. A tab that has a round of its
 // own goes on with that, whatever is saved.
 pub live is_save_lost = @saved.is_unreadable and @saved.found is none
+pub live is_record_lost = @is_save_lost and @salvaged is none
 
 live replay = @round.replay() else panic("a round only takes moves that are allowed")
 pub live game = @replay.game

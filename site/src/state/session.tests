@@ -107,8 +107,13 @@ test "Undo and a new morning still work when the round can't be saved" {
   expect tab.count(css("dialog, .block")) == 0
 }
 
+const game_lost = "Your saved game couldn’t be read, so this is a new one."
+
+const both_lost =
+  "Your saved game and your record of matches couldn’t be read, so both start afresh."
+
 fn says_unreadable(tab: BrowserTab) -> Bool {
-  tab.texts(role(:alert)).has("Your saved game couldn’t be read, so this is a new one.")
+  tab.texts(role(:alert)).any(alert => alert == game_lost or alert == both_lost)
 }
 
 test "a saved game that can't be read is reported until the next booking" {
@@ -117,7 +122,7 @@ test "a saved game that can't be read is reported until the next booking" {
   expect tab.texts(css(".baker-card h2")) == ["You", "Pip"] and tab.count(css(".block")) == 0
   expect tab.texts(css(".baker-blue .title strong")) == ["Sourdough", "Brioche", "Pita"]
   tab.click("Later")
-  expect says_unreadable(tab)
+  expect tab.texts(role(:alert)) == [both_lost]
 
   tab.click("Book it")
   expect not says_unreadable(tab) and tab.stored(:local, "round.unread") == text
@@ -182,11 +187,6 @@ test "lists that were saved by hand are played again if their order has no deal 
   expect tab.is_visible("Morning 3 of 4") and tab.texts(css(".title strong")) == lists
 }
 
-const game_lost = "Your saved game couldn’t be read, so this is a new one."
-
-const both_lost =
-  "Your saved game and your record of matches couldn’t be read, so both start afresh."
-
 const three_won = "Your matches: 3 won, 0 lost, 0 tied"
 const none_won = "Your matches: 0 won, 0 lost, 0 tied"
 
@@ -238,4 +238,11 @@ test "a tab that had no save to read a record from says so if an unreadable one 
   tab = open_tab("/")
   tab.store(:local, "round", save_with_record.replace("brioche", "muffin"))
   expect tab.texts(role(:alert)) == [both_lost] and odiles_record(tab) == none_won
+}
+
+test "a record whose counts can't be found is lost, but an empty one is kept" {
+  unreadable = save_with_record.replace("brioche", "muffin")
+  expect open_saved(unreadable.replace("counts", "ounts")).texts(role(:alert)) == [both_lost]
+  expect open_saved(unreadable.replace(`[["baker","won"],3]`, "")).texts(role(:alert))
+    == [game_lost]
 }
