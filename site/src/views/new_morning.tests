@@ -1,6 +1,7 @@
 import json
 import test_tabs { BrowserTab, css, open_tab, wait }
 import ../pages { choose_order, game_a, game_b, open_match, open_standoff, run_morning }
+import ../rules/rival { Rival }
 
 with test_tabs
 
@@ -251,4 +252,17 @@ test "in any window, every warning is in sight along with Deal the recipes" {
   expect is_in_sight(tab, "Deal the recipes")
     and is_in_sight(tab, css("small", text: match_warning))
   expect tab.count(css(".order-note small")) == 2 and is_in_sight(tab, css(".order-note"))
+}
+
+test "New morning opens with the focus on the opponent, and Tab goes to the length of list" {
+  rival = each(some(Rival.apprentice), some(Rival.baker), some(Rival.master), none)
+  tab = open_match(:single, [game_a], rival: rival)
+  run_morning(tab)
+  for button in ["New morning", "Play again"] {
+    tab.click(button)
+    expect tab.is_focused(rival?.label else "A friend")
+    tab.press("tab")
+    expect tab.is_focused("Quiet Monday")
+    tab.click("Cancel")
+  }
 }
