@@ -180,13 +180,21 @@ view OrderNote(setup: Setup?, workload: Workload) {
   </div>
 }
 
-view Choice(group: Literal, label: Str, is_chosen: Bool, children: view() = view() {}, on.choose) {
+view Choice(
+  group: Literal,
+  label: Str,
+  is_chosen: Bool,
+  takes_focus: Bool = false,
+  children: view() = view() {},
+  on.choose,
+) {
   <label class="choice">
     <input
       type="radio"
       name={group}
       aria-label={label}
       checked={is_chosen}
+      autofocus={takes_focus}
       on.change={on.choose()}
     />
     <strong>{label}</strong>
@@ -199,6 +207,7 @@ view RivalChoice(rival: Rival?, edit chosen: Rival?) {
     group="rival"
     label={rival?.label else "A friend"}
     is_chosen={@chosen == rival}
+    takes_focus={@chosen == rival}
     on.choose={@chosen = rival}
   >
     <svg viewBox="-42 106 84 84" aria-hidden="true">
