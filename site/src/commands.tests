@@ -1,5 +1,6 @@
 import random
 import test_tabs { BrowserTab, css, open_tab, wait }
+import ./layout { scroll_to }
 import ./pages { label_of, open_standoff, prompt }
 import ./rules/rival { Rival }
 
@@ -129,8 +130,7 @@ test "whatever the window and its scroll, the keys bring the focus clear of the 
   tab = open_market_day()
   tab.resize(width, height)
   for distance in 0..=800 by 50 {
-    tab.scroll_by(css(".prompt"), 0.0, -2000.0)
-    tab.scroll_by(css(".masthead"), 0.0, F64(distance))
+    scroll_to(tab, distance)
     tab.press("right")
     focus = tab.bounding_box(css(":focus"))
     expect 0.0 <= focus.y and focus.y + focus.height <= F64(height)

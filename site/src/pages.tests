@@ -155,3 +155,13 @@ pub fn run_morning(tab: BrowserTab) {
   tab.click("Run the morning")
   tab.click("Skip")
 }
+
+pub const no_matches = "0 won, 0 lost, 0 tied"
+
+// The records against Pip, Odile and Gaspard. It opens New morning to read them, and cancels.
+pub fn records(tab: BrowserTab) -> List<Text> {
+  tab.click("New morning")
+  shown = tab.texts(css(".record"))
+  tab.click("Cancel")
+  shown.map(text => Text(text.strip_prefix("Your matches: ") else panic("no caption in {text}")))
+}

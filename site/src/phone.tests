@@ -6,7 +6,8 @@ with test_tabs
 
 const needed = ".recipe, .equipment .timeline-row[role=group], .prompt, .scoreboard"
 
-fn expect_all_in_sight(tab: BrowserTab, count: Int) {
+// This many parts are all on the screen along with the masthead, and none covers another.
+fn expect_fits_phone(tab: BrowserTab, count: Int) {
   boxes = tab.bounding_boxes(css(needed))
   expect boxes.size == count and tab.bounding_box(css(".masthead")).y >= 0.0
   for index, box in boxes {
@@ -27,7 +28,7 @@ test "a game from before kitchens and matches loads as it was, and fits a phone"
 
   tab.click("Brioche")
   tab.hover("Start at 3:40")
-  expect_all_in_sight(tab, 10)
+  expect_fits_phone(tab, 10)
   expect tab.is_visible("Mix 30 min, rise 30–50, shape 10, rise 20–50, bake 30")
   expect not tab.is_disabled("Book it")
 }
@@ -52,7 +53,7 @@ test "the longest preview fits a phone, along with a full scoreboard and the job
   tab.hover("Start at 5:30")
   expect tab.bounding_box("Later") == later
   expect pages.prompt(tab)[1].size > 250
-  expect_all_in_sight(tab, 11)
+  expect_fits_phone(tab, 11)
   expect tab.texts(css(".totals b")) == ["You 90", "Gaspard 100"]
   expect tab.texts(css(".job-key")) == ["Wedding cake", "Wedding cake", "Wedding cake"]
 }
@@ -62,7 +63,7 @@ test "a phone shows it all through a morning whose rows grow as they spoil" {
   tab = pages.open_match(:two, [pages.game_a, []])
   tab.resize(390, 800)
   for booking in pages.game_b {
-    expect_all_in_sight(tab, 11)
+    expect_fits_phone(tab, 11)
     pages.book(tab, [booking])
   }
 }

@@ -126,8 +126,7 @@ test "a match keeps its order, deals afresh for each pair, and counts on the rec
   expect tab.count(css(".order-note small")) == 0
   expect Set.of(play_match(tab, "oven", "3:00–5:00")).size == 4
 
-  tab.click("New morning")
-  record = tab.texts(css(".record"))[0].replace("Your matches: ", "")
+  record = pages.records(tab)[0]
   expect record is "1 won, 0 lost, 0 tied" | "0 won, 1 lost, 0 tied" | "0 won, 0 lost, 1 tied"
 }
 

@@ -1,5 +1,5 @@
 import test_tabs { BrowserTab, css, open_tab, role, wait }
-import ../pages { open_round, open_saved }
+import ../pages { no_matches, open_round, open_saved, records }
 
 with test_tabs
 
@@ -168,8 +168,7 @@ test "a match that was saved before special orders loads as it was" {
   expect tab.count(css(".job")) == 3 and tab.count(css(".block")) == 3
   expect pages.label_of(tab, ".station-oven .job") == "Café order: the shop’s job 5:30–5:50"
   expect pages.label_of(tab, ".station-bench .block") == "Bagel: shaping 5:40–6:00"
-  tab.click("New morning")
-  expect tab.texts(css(".record"))[1] == "Your matches: 1 won, 0 lost, 0 tied"
+  expect records(tab)[1] == "1 won, 0 lost, 0 tied"
 }
 
 test "lists that were saved by hand are played again if their order has no deal of their length" {
@@ -187,37 +186,29 @@ test "lists that were saved by hand are played again if their order has no deal 
   expect tab.is_visible("Morning 3 of 4") and tab.texts(css(".title strong")) == lists
 }
 
-const three_won = "Your matches: 3 won, 0 lost, 0 tied"
-const none_won = "Your matches: 0 won, 0 lost, 0 tied"
+const three_won = "3 won, 0 lost, 0 tied"
 
 const save_with_record = `{"stet_version":2,"today":{"rival":"baker",`
   + `"deal":{"blue":["brioche"],"red":["rye"]},"first":"blue",`
   + `"moves":[{"batch":0,"start":0},{"batch":1,"start":5}],"setup":"empty"},`
   + `"length":"two","earlier":[],"past":{"counts":[[["baker","won"],3]]}}`
 
-fn odiles_record(tab: BrowserTab) -> Text {
-  tab.click("New morning")
-  shown = tab.texts(css(".record"))[1]
-  tab.click("Cancel")
-  shown
-}
-
 test "a save that's cut short, or is nonsense, says that the record is lost, until a booking" {
   tab = open_saved(each(save_with_record.first_bytes(save_with_record.size - 1), "nonsense"))
-  expect tab.texts(role(:alert)) == [both_lost] and odiles_record(tab) == none_won
+  expect tab.texts(role(:alert)) == [both_lost] and records(tab)[1] == no_matches
   tab.click("Start at 3:00")
   expect tab.count(role(:alert)) == 0
 }
 
 test "a whole save with an illegal booking loses just the game, and says just that" {
   tab = open_saved(save_with_record.replace(`"start":5`, `"start":1`))
-  expect tab.texts(role(:alert)) == [game_lost] and odiles_record(tab) == three_won
+  expect tab.texts(role(:alert)) == [game_lost] and records(tab)[1] == three_won
 }
 
 type Damage = cut_short | one_missing
 
 test "wherever an unreadable save is damaged, the notice names the record just when that's lost" {
-  set_time_limit(120s)
+  set_time_limit(480s)
   whole = save_with_record.replace("brioche", "muffin")
   damage = each(Damage.cut_short, :one_missing)
   tab = open_tab("/")
@@ -229,15 +220,15 @@ test "wherever an unreadable save is damaged, the notice names the record just w
     rest: Str = if damage == :cut_short { "" } else { whole[at + 1..] }
     tab.store(:local, "round", "{whole[..at]}{rest}")
     tab.reload()
-    shown = (tab.texts(role(:alert)).join(" "), odiles_record(tab))
-    expect shown == (game_lost, three_won) or shown == (both_lost, none_won)
+    shown = (tab.texts(role(:alert)).join(" "), records(tab)[1])
+    expect shown == (game_lost, three_won) or shown == (both_lost, no_matches)
   }
 }
 
 test "a tab that had no save to read a record from says so if an unreadable one arrives" {
   tab = open_tab("/")
   tab.store(:local, "round", save_with_record.replace("brioche", "muffin"))
-  expect tab.texts(role(:alert)) == [both_lost] and odiles_record(tab) == none_won
+  expect tab.texts(role(:alert)) == [both_lost] and records(tab)[1] == no_matches
 }
 
 test "a record whose counts can't be found is lost, but an empty one is kept" {

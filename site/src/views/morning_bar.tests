@@ -1,4 +1,5 @@
 import test_tabs { BoundingBox, BrowserTab, css, wait }
+import ../layout { is_in_window, scroll_to }
 import ../pages
 
 with test_tabs
@@ -23,11 +24,6 @@ fn open_won_match(width: Int, height: Int) -> BrowserTab {
   tab
 }
 
-fn scroll_to(tab: BrowserTab, top: Int) {
-  tab.scroll_by(css(".prompt"), 0.0, -2000.0)
-  tab.scroll_by(css(".masthead"), 0.0, F64(top))
-}
-
 // Returns the place where the button was, once the pointer had been brought to it.
 fn click_and_wait(tab: BrowserTab, button: Str) -> BoundingBox {
   tab.hover(button)
@@ -41,13 +37,6 @@ fn is_clear(tab: BrowserTab, spot: BoundingBox) -> Bool {
   not spot.overlaps(tab.bounding_box("Undo")) and not spot.overlaps(tab.bounding_box("New morning"))
 }
 
-fn is_in_sight(tab: BrowserTab, selector: Str, height: Int) -> Bool {
-  box = tab.bounding_box(css(selector))
-
-  // The page scrolls by whole pixels.
-  box.y.round() >= 0.0 and (box.y + box.height).round() <= F64(height)
-}
-
 test "at the foot of a short window, a second click where Play was pauses the morning" {
   tab = open_won_match(1366, 650)
   for button in ["Run the morning", "Pause"] { tab.click(button) }
@@ -56,8 +45,7 @@ test "at the foot of a short window, a second click where Play was pauses the mo
   tab.pointer_down()
   tab.pointer_up()
   expect tab.is_visible("Play") and tab.count(css(".block")) == 21
-  tab.click("New morning")
-  expect tab.texts(css(".record"))[0] == "Your matches: 1 won, 0 lost, 0 tied"
+  expect pages.records(tab)[0] == "1 won, 0 lost, 0 tied"
 }
 
 test "Run the morning and Replay show the bakery, but put no Undo or New morning in their place" {
@@ -65,7 +53,7 @@ test "Run the morning and Replay show the bakery, but put no Undo or New morning
   for button in ["Run the morning", "Replay"] {
     scroll_to(tab, 2000)
     expect is_clear(tab, click_and_wait(tab, button))
-    expect is_in_sight(tab, ".scene", 650)
+    expect is_in_window(tab, css(".scene"), 650)
     tab.click("Skip")
   }
 }
@@ -84,8 +72,8 @@ test "whatever the window and its scroll, the morning's buttons leave a safe spo
       match button {
         "Play" => expect tab.bounding_box("Pause") == spot
         "Pause" => expect tab.bounding_box("Play") == spot
-        "Run the morning" | "Replay" =>
-          expect is_in_sight(tab, ".scene", height) and is_in_sight(tab, ".scoreboard", height)
+        "Run the morning" | "Replay" => expect is_in_window(tab, css(".scene"), height)
+          and is_in_window(tab, css(".scoreboard"), height)
         else => {}
       }
     }

@@ -1,6 +1,9 @@
 import json
 import test_tabs { BrowserTab, css, open_tab, wait }
-import ../pages { choose_order, game_a, game_b, open_match, open_standoff, run_morning }
+import ../pages {
+  choose_order, game_a, game_b, no_matches, open_match, open_standoff, records, run_morning,
+}
+import ../layout { is_in_dialog }
 import ../rules/rival { Rival }
 
 with test_tabs
@@ -36,15 +39,6 @@ test "a rival that was thinking doesn't move in the new morning" {
   expect tab.texts(css(".baker-card h2")) == ["Blue", "Red"] and tab.count(css(".block")) == 0
 }
 
-// Pip's, Odile's and Gaspard's.
-fn records(tab: BrowserTab) -> List<Text> {
-  tab.click("New morning")
-  found = tab.texts(css(".record")).map(text => text.replace("Your matches: ", ""))
-  tab.click("Cancel")
-  found
-}
-
-const no_matches = "0 won, 0 lost, 0 tied"
 const no_record: List<Text> = [no_matches, no_matches, no_matches]
 const beat_pip: List<Text> = ["1 won, 0 lost, 0 tied", no_matches, no_matches]
 
@@ -217,11 +211,6 @@ fn tab_to_deal(tab: BrowserTab) {
   while not tab.is_focused("Deal the recipes") { tab.press("tab") }
 }
 
-fn is_in_sight(tab: BrowserTab, target: Str) -> Bool {
-  (box, dialog) = (tab.bounding_box(target), tab.bounding_box(css("dialog")))
-  dialog.y <= box.y and box.y + box.height <= dialog.y + dialog.height
-}
-
 const match_warning = "This ends the match you’re in."
 
 test "tabbing to Deal the recipes shows the warning, and Enter then deals once" {
@@ -230,7 +219,7 @@ test "tabbing to Deal the recipes shows the warning, and Enter then deals once" 
   tab.resize(width, height)
   tab.press_in("New morning", "enter")
   tab_to_deal(tab)
-  expect is_in_sight(tab, css("small", text: match_warning))
+  expect is_in_dialog(tab, css("small", text: match_warning))
 
   tab.key_down("enter")
   dealt = tab.stored(:local, "round")
@@ -249,9 +238,9 @@ test "in any window, every warning is in sight along with Deal the recipes" {
   choose_order(tab, "Mixer", "3:00", 120)
   tab.focus("Gaspard")
   tab_to_deal(tab)
-  expect is_in_sight(tab, "Deal the recipes")
-    and is_in_sight(tab, css("small", text: match_warning))
-  expect tab.count(css(".order-note small")) == 2 and is_in_sight(tab, css(".order-note"))
+  expect is_in_dialog(tab, "Deal the recipes")
+    and is_in_dialog(tab, css("small", text: match_warning))
+  expect tab.count(css(".order-note small")) == 2 and is_in_dialog(tab, css(".order-note"))
 }
 
 test "New morning opens with the focus on the opponent, and Tab goes to the length of list" {

@@ -1,4 +1,5 @@
 import test_tabs { BrowserTab, css, open_tab, wait }
+import ../layout { scroll_to }
 import ../pages { open_after, prompt }
 
 with test_tabs
@@ -63,8 +64,7 @@ test "a long preview is all in sight, and neither moves nor hides the start that
   tab.resize(width, height)
   for distance in 0..=900 by 150 {
     tab.click("Rye")
-    tab.scroll_by(css(".prompt"), 0.0, -2000.0)
-    tab.scroll_by(css(".masthead"), 0.0, F64(distance))
+    scroll_to(tab, distance)
     tab.press("right")
     place = tab.bounding_box(css("#start-12"))
     for _ in 0..2 { tab.press("right") }
