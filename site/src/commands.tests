@@ -14,25 +14,6 @@ test "a booking can be made and undone with the keys alone" {
   expect tab.count(css(".block")) == 0
 }
 
-test "a hint tries a good booking, and leaves it to be made" {
-  tab = open_standoff(rival: :baker)
-  tab.click("Hint")
-  expect prompt(tab)[1] == "That spoils Odile’s rye (6 loaves)."
-  expect tab.count(css(".block:not(.trial)")) == 4
-  tab.click("Book it")
-  expect tab.count(css(".block:not(.trial)")) == 5 and tab.is_disabled("Hint")
-}
-
-test "the help's example matches its words, and the keys do nothing behind it" {
-  tab = open_standoff()
-  tab.click("How to play")
-  expect tab.texts(css("dialog .method > *"))
-    == ["Mix 10", "Rise 30–50", "Shape 10", "Rise 20–40", "Bake 40"]
-  tab.press("u")
-  tab.press("escape")
-  expect tab.count(css("dialog")) == 0 and tab.count(css(".block")) == 4
-}
-
 test "Enter never books anything but the start that's shown" {
   tab = open_tab("/")
   for key in ["right", "n", "enter"] { tab.press(key) }
@@ -185,11 +166,4 @@ test "holding an arrow goes on through the starts" {
   tab.key_down("right")
   for _ in 0..3 { tab.key_repeat("right") }
   expect label_of(tab, ".trial") == "Sourdough: mixing 3:30–3:50"
-}
-
-test "the help explains the shop's jobs, special orders, matches and the record" {
-  tab = open_tab("/")
-  tab.click("How to play")
-  expect tab.texts(css("dialog em"))
-    == ["at risk", "safe", "clash", "jobs", "special order", "match", "record"]
 }

@@ -160,20 +160,6 @@ test "an order isn't dealt if the recipes that fit can't make the lists, but sho
   expect tab.count(css(".recipe")) == 8 and tab.count(css(".is-spoiled")) == 0
 }
 
-test "a match that begins with Wedding cake goes on to Empty" {
-  set_time_limit(120s)
-  tab = open_tab("/")
-  pages.deal_new(tab, ["A friend", "Wedding cake", "Match of 4"])
-  for _ in 0..2 {
-    pages.book_the_rest(tab)
-    run_morning(tab)
-    tab.click("Next morning")
-  }
-
-  expect tab.texts(css(".scoreboard :is(h2, .kitchen)")) == ["Morning 3 of 4", "Kitchen: Empty"]
-  expect tab.count(css(".job")) == 0
-}
-
 test "an order can be chosen and dealt with the keys alone" {
   tab = open_tab("/")
   tab.click("New morning")

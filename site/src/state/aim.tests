@@ -86,3 +86,12 @@ test "a hint doesn't declare a batch spoiled, or safe, before it's booked" {
   tab.click("Book it")
   expect tab.texts(css(".standing")) == ["Safe", "Spoiled"]
 }
+
+test "a hint tries a good booking, and leaves it to be made" {
+  tab = open_standoff(rival: :baker)
+  tab.click("Hint")
+  expect prompt(tab)[1] == "That spoils Odile’s rye (6 loaves)."
+  expect tab.count(css(".block:not(.trial)")) == 4
+  tab.click("Book it")
+  expect tab.count(css(".block:not(.trial)")) == 5 and tab.is_disabled("Hint")
+}

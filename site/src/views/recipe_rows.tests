@@ -131,3 +131,8 @@ test "every step has the icon of its equipment, and no two of those are alike" {
 
   expect seen.size == 3
 }
+
+test "a spoiled batch says which booking shut it out" {
+  tab = pages.open_finished(rival: :baker)
+  expect tab.texts(css(".epitaph")) == ["Given up", "Shut out by your pita (oven, 4:30–4:40)"]
+}

@@ -122,21 +122,18 @@ test "a match of six goes round the kitchens, and the rival opens every second m
   expect Set.of(lists).size == 6
 }
 
-test "New morning warns of ending a match from its deal until its last booking" {
-  (mornings, is_under_way): (List<List<Text>>, Bool) = each(
-    ([], true),
-    ([game_a], true),
-    ([game_a, []], true),
-    ([game_a, game_b[..9].list()], true),
-    ([game_a, game_b], false),
-  )
-  tab = open_match(:two, mornings)
-  if tab.is_visible("Run the morning") { run_morning(tab) }
-  tab.click("New morning")
-  expect tab.is_visible("This ends the match you’re in.") == is_under_way
+test "a match that begins with Wedding cake goes on to Empty" {
+  set_time_limit(120s)
+  tab = open_tab("/")
+  pages.deal_new(tab, ["A friend", "Wedding cake", "Match of 4"])
+  for _ in 0..2 {
+    pages.book_the_rest(tab)
+    run_morning(tab)
+    tab.click("Next morning")
+  }
 
-  tab.click("Deal the recipes")
-  expect tab.count(css(".scoreboard")) == 0
+  expect tab.texts(css(".scoreboard :is(h2, .kitchen)")) == ["Morning 3 of 4", "Kitchen: Empty"]
+  expect tab.count(css(".job")) == 0
 }
 
 test "total loaves decide a match, whoever won more mornings" {

@@ -40,11 +40,6 @@ test "one loaf is enough for either baker to win, and only the loser looks glum"
   expect tied.count(css(".is-glad")) == 2
 }
 
-test "a spoiled batch says which booking shut it out" {
-  tab = open_finished(rival: :baker)
-  expect tab.texts(css(".epitaph")) == ["Given up", "Shut out by your pita (oven, 4:30–4:40)"]
-}
-
 test "swapping lists starts the same morning from the other side" {
   tab = open_finished(rival: :baker)
   _ = verdict_of(tab)
