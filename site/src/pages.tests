@@ -1,6 +1,7 @@
 // Helpers for the page tests.
 import json
 import test_tabs { BrowserTab, css, open_blank_tab, open_tab, wait }
+import ./rules/batch { Baker }
 import ./rules/deal { even_deal }
 import ./rules/game { Move }
 import ./rules/matches { Match, MatchLength }
@@ -10,7 +11,25 @@ import ./rules/round { Round }
 import ./rules/shop { Setup }
 import ./rules/slots { Slot, Slots, clock_time }
 
-// Opens the page on a saved round. Each move is a batch and a start.
+// Each move is a batch and a start.
+pub fn round_of(
+  blue: [Bread],
+  red: [Bread],
+  moves: [(Size, Slot)],
+  rival: Rival? = none,
+  first: Baker = :blue,
+  setup: Setup = :empty,
+) -> Round {
+  Round {
+    rival,
+    deal: even_deal(blue, red) else panic("the page only loads an even deal"),
+    first,
+    moves: moves.map(((batch, start)) => Move { batch, start }),
+    setup,
+  }
+}
+
+// Opens the page on a round that's saved by itself, as it was before there were matches.
 pub fn open_round(
   blue: [Bread],
   red: [Bread],
@@ -18,15 +37,8 @@ pub fn open_round(
   rival: Rival? = none,
   setup: Setup = :empty,
 ) -> BrowserTab {
-  round = Round {
-    rival,
-    deal: even_deal(blue, red) else panic("the page only loads an even deal"),
-    moves: moves.map(((batch, start)) => Move { batch, start }),
-    setup,
-  }
-
   tab = open_tab("/")
-  tab.store(:local, "round", json.encode(round))
+  tab.store(:local, "round", json.encode(round_of(blue, red, moves, rival: rival, setup: setup)))
   tab.reload()
   tab
 }
@@ -113,6 +125,11 @@ pub fn match_after(length: MatchLength, mornings: [List<Text>], rival: Rival? = 
 
 pub fn open_match(length: MatchLength, mornings: [List<Text>], rival: Rival? = none) -> BrowserTab {
   open_saved(json.encode(match_after(length, mornings, rival: rival)))
+}
+
+// Opens the page on a match whose earlier mornings are given as Blue's and Red's loaves.
+pub fn open_match_at(length: MatchLength, earlier: [(Size, Size)], today: Round) -> BrowserTab {
+  open_saved(json.encode(matches.match_at(length, earlier, today)))
 }
 
 // Makes these bookings with the pointer.

@@ -35,14 +35,15 @@ test "a game from before kitchens and matches loads as it was, and fits a phone"
 
 // Baking the soda bread at 5:30 has the longest preview from 10,000 random mornings of this size.
 fn open_last_morning() -> BrowserTab {
-  score = `{"blue":18,"red":20}`
-  pages.open_saved(
-    `{"stet_version":2,"length":"six","earlier":[`
-      + List.filled(5, score).join(",")
-      + `],"today":{"rival":"master","first":"red","setup":"wedding_cake",`
-      + `"deal":{"blue":["rye","brioche","soda"],"red":["croissant","baguette","bagel"]},`
-      + `"moves":[{"batch":3,"start":4},{"batch":2,"start":11},{"batch":4,"start":6}]}}`
+  today = pages.round_of(
+    [:rye, :brioche, :soda],
+    [:croissant, :baguette, :bagel],
+    [(3, 4), (2, 11), (4, 6)],
+    rival: :master,
+    first: :red,
+    setup: :wedding_cake,
   )
+  pages.open_match_at(:six, [(18, 20); 5], today)
 }
 
 test "the longest preview fits a phone, along with a full scoreboard and the jobs' names" {

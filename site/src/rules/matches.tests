@@ -6,6 +6,11 @@ fn begin(opening: Round, length: MatchLength) -> Match {
   Match.single(opening).followed_by(opening, length)
 }
 
+// A match in any position, without playing the earlier mornings. Page tests use it too.
+pub fn match_at(length: MatchLength, earlier: [(Size, Size)], today: Round) -> Match {
+  Match { today, length, earlier: earlier.map(((blue, red)) => Score { blue, red }) }
+}
+
 fn short_round() -> Round {
   Round { rival: none, deal: deal.even_deal([:brioche], [:rye]) else panic("both make 6 loaves") }
 }

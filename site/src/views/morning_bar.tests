@@ -6,19 +6,17 @@ with test_tabs
 
 // A Market day match of 2, which has been won against Pip. Its page is the tallest there is.
 fn open_won_match(width: Int, height: Int) -> BrowserTab {
-  pairs: List<(Int, Int)> = [
-    (5, 0), (0, 2), (5, 6), (0, 5), (5, 11), (0, 8), (6, 3), (1, 4), (7, 6), (1, 10), (8, 7),
-    (1, 15), (8, 13), (2, 9), (8, 18), (2, 15), (9, 12), (2, 20), (9, 16), (3, 13), (3, 17),
-  ]
-  moves = pairs.map(((batch, start)) => "\{\"batch\":{batch},\"start\":{start}}").join(",")
-  tab = pages.open_saved(
-    `{"stet_version":2,"length":"two","earlier":[{"blue":14,"red":9}],`
-      + `"today":{"rival":"apprentice","first":"red",`
-      + `"deal":{"blue":["croissant","challah","brioche","pretzel","focaccia"],`
-      + `"red":["sourdough","rye","ciabatta","baguette","pita"]},"moves":[`
-      + moves
-      + "]}}"
+  today = pages.round_of(
+    [:croissant, :challah, :brioche, :pretzel, :focaccia],
+    [:sourdough, :rye, :ciabatta, :baguette, :pita],
+    [
+      (5, 0), (0, 2), (5, 6), (0, 5), (5, 11), (0, 8), (6, 3), (1, 4), (7, 6), (1, 10), (8, 7),
+      (1, 15), (8, 13), (2, 9), (8, 18), (2, 15), (9, 12), (2, 20), (9, 16), (3, 13), (3, 17),
+    ],
+    rival: :apprentice,
+    first: :red,
   )
+  tab = pages.open_match_at(:two, [(14, 9)], today)
   tab.resize(width, height)
   tab.set_frame_rate(4)
   tab

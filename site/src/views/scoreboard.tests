@@ -138,11 +138,8 @@ test "a match that begins with Wedding cake goes on to Empty" {
 
 test "total loaves decide a match, whoever won more mornings" {
   // Red's brioche makes 6 loaves, and its soda bread 4. Blue only bakes its bagels.
-  tab = pages.open_saved(
-    `{"stet_version":2,"length":"four",`
-      + `"earlier":[{"blue":8,"red":7},{"blue":3,"red":2},{"blue":9,"red":8}],`
-      + `"today":{"deal":{"blue":["rye","bagel"],"red":["brioche","soda"]},"first":"red"}}`
-  )
+  today = pages.round_of([:rye, :bagel], [:brioche, :soda], [], first: :red)
+  tab = pages.open_match_at(:four, [(8, 7), (3, 2), (9, 8)], today)
   pages.book(tab, [
     "soda 3:00", "rye 6:50", "soda 3:30", "bagel 3:20", "brioche 3:50", "bagel 4:10",
     "brioche 4:50", "bagel 4:40", "brioche 5:20",
