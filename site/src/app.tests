@@ -3,6 +3,22 @@ import ./pages
 
 with test_tabs
 
+// README.md walks a newcomer through this.
+test "a first visit goes from Pip's greeting to a preview and a first booking" {
+  tab = open_tab("/")
+  expect tab.texts(css(".title strong"))
+    == ["Sourdough", "Brioche", "Pita", "Croissant", "Rye", "Pretzel"]
+  expect pages.prompt(tab)[0] == "Your turn. The sourdough needs the mixer for 20 minutes."
+  expect tab.texts(css(".remark")) == ["“Morning! I’m sure there’s room for both of us.”"]
+
+  tab.hover("Start at 3:00")
+  expect pages.prompt(tab)
+    == ["Mix the sourdough 3:00–3:20?", "That squeezes Pip’s croissant, rye and pretzel."]
+
+  tab.click("Start at 3:00")
+  expect pages.prompt(tab) == ["Pip is thinking…", "You booked the mixer 3:00–3:20 for sourdough."]
+}
+
 test "each recipe shows its loaves and its minutes" {
   tab = open_tab("/")
   expect tab.texts(css(".baker-blue .title strong")) == ["Sourdough", "Brioche", "Pita"]

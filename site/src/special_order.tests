@@ -43,6 +43,20 @@ test "the three choices show only while Special order is chosen, and offer every
   expect tab.texts(css(".job")) == ["Warming up"]
 }
 
+test "the three choices outlast a look at another kitchen, but not Cancel" {
+  too_late: List<Text> = ["The order has to be finished by 7:00."]
+  tab = open_tab("/")
+  tab.click("New morning")
+  choose_order(tab, "Bench", "6:50", 20)
+  expect warnings(tab) == too_late
+
+  for choice in ["Cold oven", "Special order"] { tab.click(choice) }
+  expect shown_order(tab) == ["Bench", "6:50", "20 minutes"] and warnings(tab) == too_late
+
+  for button in ["Cancel", "New morning", "Special order"] { tab.click(button) }
+  expect shown_order(tab) == ["Oven", "5:00", "30 minutes"] and warnings(tab).is_empty()
+}
+
 test "the order is dealt as its kitchen's only job, and the played morning shows it at its time" {
   tab = open_tab("/")
   pages.deal_new(tab, ["A friend", "Special order"])

@@ -186,6 +186,23 @@ test "lists that were saved by hand are played again if their order has no deal 
   expect tab.is_visible("Morning 3 of 4") and tab.texts(css(".title strong")) == lists
 }
 
+test "lists of one that were saved by hand count as Quiet Monday, and the next pair has three" {
+  tab = open_saved(
+    `{"stet_version":2,"length":"four","earlier":[{"blue":0,"red":0}],`
+      + `"today":{"first":"red","deal":{"blue":["rye"],"red":["brioche"]}}}`
+  )
+  pages.book(tab, ["brioche 6:30", "rye 6:20"])
+  tab.click("New morning")
+  expect tab.is_checked("Quiet Monday")
+  tab.click("Cancel")
+
+  pages.run_morning(tab)
+  tab.click("Next morning")
+  expect tab.texts(css(".scoreboard :is(h2, .kitchen)"))
+    == ["Morning 3 of 4", "Kitchen: Café order"]
+  expect tab.count(css(".baker-blue .recipe")) == 3 and tab.count(css(".baker-red .recipe")) == 3
+}
+
 const three_won = "3 won, 0 lost, 0 tied"
 
 const save_with_record = `{"stet_version":2,"today":{"rival":"baker",`
@@ -236,4 +253,26 @@ test "a record whose counts can't be found is lost, but an empty one is kept" {
   expect open_saved(unreadable.replace("counts", "ounts")).texts(role(:alert)) == [both_lost]
   expect open_saved(unreadable.replace(`[["baker","won"],3]`, "")).texts(role(:alert))
     == [game_lost]
+}
+
+// Morning 3 of 4, around a special order, with two bookings and with 3 won against Odile.
+const third_morning = `{"stet_version":2,"today":{"rival":"baker",`
+  + `"deal":{"blue":["brioche"],"red":["rye"]},"first":"blue",`
+  + `"moves":[{"batch":0,"start":0},{"batch":1,"start":5}],`
+  + `"setup":{"special_order":{"station":"oven","start":21,"length":3}}},"length":"four",`
+  + `"earlier":[{"blue":8,"red":7},{"blue":3,"red":2}],"past":{"counts":[[["baker","won"],3]]}}`
+
+test "a match is written back under the same key, in the same words as it was read" {
+  tab = open_saved(third_morning)
+  expect records(tab)[1] == three_won
+  tab.click("Start at 4:00")
+  expect tab.stored(:local, "round")
+    == third_morning.replace(`"start":5}`, `"start":5},{"batch":0,"start":6}`)
+}
+
+test "a readable game whose record is misspelt opens with an empty record, and no notice" {
+  (name, misspelt) = each(("past", "pst"), ("counts", "ounts"))
+  tab = open_saved(third_morning.replace(name, misspelt))
+  expect tab.is_visible("Morning 3 of 4") and tab.count(css(".block")) == 2
+  expect tab.count(role(:alert)) == 0 and records(tab)[1] == no_matches
 }

@@ -56,6 +56,17 @@ test "Run the morning and Replay show the bakery, but put no Undo or New morning
   }
 }
 
+test "in a single morning, Run the morning shows the bakery and stops short of Undo" {
+  tab = pages.open_close_finish()
+  tab.resize(1366, 650)
+  scroll_to(tab, 2000)
+  _ = click_and_wait(tab, "Run the morning")
+  expect is_in_window(tab, css(".scene"), 650) and tab.count(css(".scoreboard")) == 0
+
+  undo = tab.bounding_box("Undo")
+  expect undo.y + undo.height <= 0.0
+}
+
 test "whatever the window and its scroll, the morning's buttons leave a safe spot and the save" {
   set_time_limit(120s)
   (width, height) = each((1366, 650), (1280, 480), (900, 600), (740, 360), (390, 800))

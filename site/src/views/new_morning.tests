@@ -26,6 +26,32 @@ test "a choice that's canceled changes nothing, and isn't remembered" {
   expect tab.is_checked(css("input[aria-label=Odile]"))
 }
 
+// What New morning says that a deal would end.
+fn warnings(tab: BrowserTab) -> List<Text> {
+  tab.click("New morning")
+  shown = tab.texts(css("form > small"))
+  tab.click("Cancel")
+  shown
+}
+
+test "New morning warns of ending a single morning from its first booking until its last" {
+  tab = open_match(:single, [])
+  expect warnings(tab).is_empty()
+  pages.book(tab, game_a[..1])
+  expect warnings(tab) == ["This ends the game you’re in."]
+  pages.book(tab, game_a[1..])
+  expect warnings(tab).is_empty()
+}
+
+test "New morning doesn't warn of ending a single morning in which only the rival has booked" {
+  tab = open_match(:single, [game_a], rival: :apprentice)
+  run_morning(tab)
+  tab.click("Swap lists")
+  wait(5s)
+  expect tab.count(css(".block")) == 1 and tab.count(css(".block.baker-red")) == 1
+  expect warnings(tab).is_empty()
+}
+
 test "New morning warns of ending a match from its deal until its last booking" {
   (mornings, is_under_way): (List<List<Text>>, Bool) = each(
     ([], true),

@@ -58,6 +58,25 @@ test "the same game from both sides ties the match" {
     == ["Red wins, 8 loaves to 7.", "The match is tied, at 15 loaves each.", "Play again"]
 }
 
+test "the slider takes the verdict and today's loaves away, but leaves the record" {
+  tab = open_match(:two, [game_b, game_a], rival: :baker)
+  tab.set_frame_rate(5)
+  run_morning(tab)
+  expect verdict(tab)
+    == ["Odile wins, 8 loaves to 7.", "Odile wins the match, 11 loaves to 9.", "Play again"]
+  expect totals(tab) == "You 9, Odile 11"
+
+  tab.type("Time of the morning", "12")
+  wait(5s)
+  expect verdict(tab).is_empty() and totals(tab) == "You 2, Odile 3"
+  expect pages.prompt(tab)[0] == "5:00 a.m." and pages.records(tab)[1] == "0 won, 1 lost, 0 tied"
+
+  tab.click("Play")
+  expect pages.prompt(tab)[0] == "5:00 a.m."
+  wait(1600ms)
+  expect pages.prompt(tab)[0] == "5:10 a.m."
+}
+
 test "Undo takes a morning off the totals, and replaying it never adds it twice" {
   tab = open_match(:two, [game_a])
   run_morning(tab)
