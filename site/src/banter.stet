@@ -34,7 +34,7 @@ fn topic_after(game: Game, effects: [Effect]) -> Topic {
 
   own = effects.last_where(effect => effect.booking.baker == :red) else return :greeting
   batch = game.batches[own.booking.batch]
-  if batch.is_spoiled(game.kitchen) { return :lost_mine(bread_of(batch)) }
+  if batch.is_spoiled(game.free_time) { return :lost_mine(bread_of(batch)) }
   if batch.is_booked() { :finished(bread_of(batch)) } else { :working(bread_of(batch)) }
 }
 

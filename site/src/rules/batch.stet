@@ -1,6 +1,6 @@
 // A batch is one recipe on its way through the kitchen. The window of one of its steps is every
 // slot at which that step could start, in some way of finishing the batch.
-import ./kitchen { Kitchen }
+import ./equipment { FreeTime }
 import ./recipes { Recipe, Step }
 import ./slots { Slot, Slots, slot_count }
 
@@ -27,9 +27,9 @@ pub spec fn may_follow(step: Step, start: Int, next_start: Int) -> Bool {
   step.min_rise <= next_start - (start + step.length) <= step.max_rise
 }
 
-pub spec fn has_room(kitchen: Kitchen, step: Step, start: Int) -> Bool {
+pub spec fn has_room(free_time: FreeTime, step: Step, start: Int) -> Bool {
   0 <= start <= slot_count - step.length
-    and every slot in start..start + step.length { kitchen.free(step.task.station).has(slot) }
+    and every slot in start..start + step.length { free_time.free(step.task.station).has(slot) }
 }
 
 pub fn Batch.new(baker: Baker, take recipe: Recipe) -> Batch { Batch { baker, recipe, starts: [] } }
@@ -51,42 +51,42 @@ pub fn Batch.book(edit self, start: Slot) {
 }
 
 // Whether this step can start here, if the steps after it are left out of account.
-pub spec fn Batch.can_reach(self, kitchen: Kitchen, index: Int, start: Int) -> Bool {
+pub spec fn Batch.can_reach(self, free_time: FreeTime, index: Int, start: Int) -> Bool {
   if not (@starts.size <= index < @recipe.steps.size) { return false }
-  if not has_room(kitchen, @recipe.steps[index], start) { return false }
+  if not has_room(free_time, @recipe.steps[index], start) { return false }
   if index == 0 { return true }
 
   previous = @recipe.steps[index - 1]
   if index == @starts.size { return may_follow(previous, @starts[index - 1], start) }
   any earlier in 0..slot_count {
-    may_follow(previous, earlier, start) and @can_reach(kitchen, index - 1, earlier)
+    may_follow(previous, earlier, start) and @can_reach(free_time, index - 1, earlier)
   }
 }
 
 // Whether this step can start here, if the steps before it are left out of account.
-pub spec fn Batch.can_finish(self, kitchen: Kitchen, index: Int, start: Int) -> Bool {
+pub spec fn Batch.can_finish(self, free_time: FreeTime, index: Int, start: Int) -> Bool {
   if not (0 <= index < @recipe.steps.size) { return false }
 
   step = @recipe.steps[index]
-  if not has_room(kitchen, step, start) { return false }
+  if not has_room(free_time, step, start) { return false }
   index == @recipe.steps.size - 1 or any later in 0..slot_count {
-    may_follow(step, start, later) and @can_finish(kitchen, index + 1, later)
+    may_follow(step, start, later) and @can_finish(free_time, index + 1, later)
   }
 }
 
-fn Batch.reachable(self, kitchen: Kitchen, index: Int) -> Slots {
+fn Batch.reachable(self, free_time: FreeTime, index: Int) -> Slots {
   require @starts.size <= index < @recipe.steps.size
-  claim every start: Int { result.has(start) == @can_reach(kitchen, index, start) }
+  claim every start: Int { result.has(start) == @can_reach(free_time, index, start) }
 
   step = @recipe.steps[index]
-  room = kitchen.free(step.task.station).run_starts(step.length)
+  room = free_time.free(step.task.station).run_starts(step.length)
   if index == 0 { return room }
 
   previous = @recipe.steps[index - 1]
   earlier = if index == @starts.size {
     Slots.only(@starts[index - 1])
   } else {
-    @reachable(kitchen, index - 1)
+    @reachable(free_time, index - 1)
   }
 
   risen = earlier.after(previous.soonest_next(), previous.latest_next())
@@ -98,32 +98,32 @@ fn Batch.reachable(self, kitchen: Kitchen, index: Int) -> Slots {
   room.within(risen)
 }
 
-fn Batch.finishable(self, kitchen: Kitchen, index: Int) -> Slots {
+fn Batch.finishable(self, free_time: FreeTime, index: Int) -> Slots {
   require 0 <= index < @recipe.steps.size
-  claim every start: Int { result.has(start) == @can_finish(kitchen, index, start) }
+  claim every start: Int { result.has(start) == @can_finish(free_time, index, start) }
 
   step = @recipe.steps[index]
-  room = kitchen.free(step.task.station).run_starts(step.length)
+  room = free_time.free(step.task.station).run_starts(step.length)
   if index == @recipe.steps.size - 1 { return room }
 
-  later = @finishable(kitchen, index + 1)
+  later = @finishable(free_time, index + 1)
   room.within(later.before(step.soonest_next(), step.latest_next()))
 }
 
 // The window of a step that hasn't been booked. plans.stet proves that it's exact.
-pub fn Batch.window(self, kitchen: Kitchen, index: Int) -> Slots {
+pub fn Batch.window(self, free_time: FreeTime, index: Int) -> Slots {
   require @starts.size <= index < @recipe.steps.size
 
-  @reachable(kitchen, index).within(@finishable(kitchen, index))
+  @reachable(free_time, index).within(@finishable(free_time, index))
 }
 
-pub fn Batch.is_spoiled(self, kitchen: Kitchen) -> Bool {
-  not @is_booked() and @window(kitchen, @starts.size).is_empty()
+pub fn Batch.is_spoiled(self, free_time: FreeTime) -> Bool {
+  not @is_booked() and @window(free_time, @starts.size).is_empty()
 }
 
 // Where the next step may be booked. That can be outside its window, since a baker may give up a
 // batch for the sake of getting in the other's way.
-pub fn Batch.openings(self, kitchen: Kitchen) -> Slots {
-  if @is_booked() or @is_spoiled(kitchen) { return Slots.empty() }
-  @reachable(kitchen, @starts.size)
+pub fn Batch.openings(self, free_time: FreeTime) -> Slots {
+  if @is_booked() or @is_spoiled(free_time) { return Slots.empty() }
+  @reachable(free_time, @starts.size)
 }

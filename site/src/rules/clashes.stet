@@ -2,7 +2,7 @@
 // warning, so nothing else in the rules depends on it.
 import ./batch { Batch, has_room }
 import ./game { Game }
-import ./kitchen { Kitchen }
+import ./equipment { FreeTime }
 import ./outlook { positions }
 import ./plans { adds_booking, avoids, fits, has_a_plan }
 import ./slots { Slot }
@@ -13,26 +13,26 @@ spec fn fit_together(
   one: Batch,
   other_plan: [Int],
   other: Batch,
-  kitchen: Kitchen,
+  free_time: FreeTime,
 ) -> Bool {
-  fits(plan, one, kitchen)
-    and fits(other_plan, other, kitchen)
+  fits(plan, one, free_time)
+    and fits(other_plan, other, free_time)
     and every i in one.starts.size..plan.size {
       avoids(other_plan, other, one.recipe.steps[i], plan[i])
     }
 }
 
-spec fn have_joint_plans(one: Batch, other: Batch, kitchen: Kitchen) -> Bool {
+spec fn have_joint_plans(one: Batch, other: Batch, free_time: FreeTime) -> Bool {
   any plan: List<Int> {
-    any other_plan: List<Int> { fit_together(plan, one, other_plan, other, kitchen) }
+    any other_plan: List<Int> { fit_together(plan, one, other_plan, other, free_time) }
   }
 }
 
 // The same, where the first batch's next step has to begin at `start`.
-spec fn have_joint_plans_from(start: Int, one: Batch, other: Batch, kitchen: Kitchen) -> Bool {
+spec fn have_joint_plans_from(start: Int, one: Batch, other: Batch, free_time: FreeTime) -> Bool {
   any plan: List<Int> {
     any other_plan: List<Int> {
-      fit_together(plan, one, other_plan, other, kitchen) and plan.get(one.starts.size) == start
+      fit_together(plan, one, other_plan, other, free_time) and plan.get(one.starts.size) == start
     }
   }
 }
@@ -42,45 +42,48 @@ proof fn a_booking_keeps_the_joint_plans_that_it_follows(
   one: Batch,
   booked: Batch,
   other: Batch,
-  kitchen: Kitchen,
-  busier: Kitchen,
+  free_time: FreeTime,
+  busier: FreeTime,
   start: Slot,
 ) {
   require identical(booked.recipe, one.recipe) and booked.starts == one.starts + [start]
-  require has_room(kitchen, one.recipe.steps[one.starts.size], start)
-  require adds_booking(kitchen, busier, one.recipe.steps[one.starts.size], start)
-  claim have_joint_plans(booked, other, busier) == have_joint_plans_from(start, one, other, kitchen)
+  require has_room(free_time, one.recipe.steps[one.starts.size], start)
+  require adds_booking(free_time, busier, one.recipe.steps[one.starts.size], start)
+  claim have_joint_plans(booked, other, busier)
+    == have_joint_plans_from(start, one, other, free_time)
 
   step = one.recipe.steps[one.starts.size]
-  plans.a_booking_keeps_the_plans_that_it_follows(one, booked, kitchen, busier, start)
-  plans.a_booking_rules_out_the_plans_in_its_way(other, kitchen, busier, step, start)
+  plans.a_booking_keeps_the_plans_that_it_follows(one, booked, free_time, busier, start)
+  plans.a_booking_rules_out_the_plans_in_its_way(other, free_time, busier, step, start)
 }
 
 // Tries each way of booking the first batch's steps, until one leaves the other unspoiled.
-fn can_finish_both(one: Batch, other: Batch, kitchen: Kitchen) -> Bool {
-  claim result == have_joint_plans(one, other, kitchen)
+fn can_finish_both(one: Batch, other: Batch, free_time: FreeTime) -> Bool {
+  claim result == have_joint_plans(one, other, free_time)
   claim terminates
   decreases one.recipe.steps.size - one.starts.size
 
-  prove other.is_spoiled(kitchen) == not has_a_plan(other, kitchen)
+  prove other.is_spoiled(free_time) == not has_a_plan(other, free_time)
 
-  if other.is_spoiled(kitchen) { return false }
+  if other.is_spoiled(free_time) { return false }
   step = one.next_step() else return true
-  starts = one.window(kitchen, one.starts.size).list()
+  starts = one.window(free_time, one.starts.size).list()
   prove every start: Slot {
-    if have_joint_plans_from(start, one, other, kitchen) { starts.has(start) }
+    if have_joint_plans_from(start, one, other, free_time) { starts.has(start) }
   } by {
-    plans.window_is_exact(one, kitchen, one.starts.size, start)
+    plans.window_is_exact(one, free_time, one.starts.size, start)
   }
 
   for at, start in starts {
-    invariant every tried in starts[..at] { not have_joint_plans_from(tried, one, other, kitchen) }
+    invariant every tried in starts[..at] {
+      not have_joint_plans_from(tried, one, other, free_time)
+    }
 
-    var booked = copy one, busier = copy kitchen
+    var booked = copy one, busier = copy free_time
     booked.book(start)
     busier.reserve(step.task.station, start, step.length)
     proof a_booking_keeps_the_joint_plans_that_it_follows(
-      one, booked, other, kitchen, busier, start,
+      one, booked, other, free_time, busier, start,
     )
 
     if can_finish_both(booked, other, busier) { return true }
@@ -96,9 +99,9 @@ pub spec fn are_clashing(game: Game, a: Int, b: Int) -> Bool {
   other = game.batches.get(b) else return false
   a != b
     and one.baker == other.baker
-    and has_a_plan(one, game.kitchen)
-    and has_a_plan(other, game.kitchen)
-    and not have_joint_plans(one, other, game.kitchen)
+    and has_a_plan(one, game.free_time)
+    and has_a_plan(other, game.free_time)
+    and not have_joint_plans(one, other, game.free_time)
 }
 
 fn clash(game: Game, a: Size, b: Size) -> Bool {
@@ -109,9 +112,9 @@ fn clash(game: Game, a: Size, b: Size) -> Bool {
   other = game.batches[b]
   a != b
     and one.baker == other.baker
-    and not one.is_spoiled(game.kitchen)
-    and not other.is_spoiled(game.kitchen)
-    and not can_finish_both(one, other, game.kitchen)
+    and not one.is_spoiled(game.free_time)
+    and not other.is_spoiled(game.free_time)
+    and not can_finish_both(one, other, game.free_time)
 }
 
 // The batches that clash with the one at this position.

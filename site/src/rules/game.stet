@@ -1,6 +1,6 @@
 // A game is the two bakers' batches and the kitchen that they share.
 import ./batch { Baker, Batch, has_room }
-import ./kitchen { Kitchen, Station }
+import ./equipment { FreeTime, Station }
 import ./recipes { Bread, Step }
 import ./shop { Setup }
 import ./slots { Slot, Slots, slot_count }
@@ -12,7 +12,7 @@ pub type IllegalMove {}
 pub type Game {
   pub readonly batches: List<Batch>,
   pub readonly setup: Setup,
-  pub readonly kitchen: Kitchen,
+  pub readonly free_time: FreeTime,
   // Whose turn it would be if both still had something to book.
   due: Baker,
 }
@@ -34,10 +34,10 @@ pub type Game {
       not (@setup.takes(station, slot) and any batch in @batches { occupies(batch, station, slot) })
     }
   }
-  // The kitchen is free at just the times that neither the shop nor a baker has booked.
+  // The equipment is free at just the times that neither the shop nor a baker has booked.
   claim every station: Station {
     every slot in 0..slot_count {
-      @kitchen.free(station).has(slot)
+      @free_time.free(station).has(slot)
         == not (@setup.takes(station, slot)
           or any batch in @batches { occupies(batch, station, slot) })
     }
@@ -105,12 +105,12 @@ pub fn Game.new(blue: [Bread], red: [Bread], first: Baker = :blue, setup: Setup 
   claim result.setup == setup
 
   // No batch starts a morning spoiled.
-  claim every batch in result.batches { not batch.is_spoiled(result.kitchen) }
+  claim every batch in result.batches { not batch.is_spoiled(result.free_time) }
 
   batches =
     blue.map(bread => Batch(:blue, bread.recipe())) + red.map(bread => Batch(:red, bread.recipe()))
 
-  Game { batches, setup, kitchen: setup.kitchen(), due: first }
+  Game { batches, setup, free_time: setup.free_time(), due: first }
 }
 
 spec fn is_fresh(batch: Batch, baker: Baker, bread: Bread) -> Bool {
@@ -119,11 +119,11 @@ spec fn is_fresh(batch: Batch, baker: Baker, bread: Bread) -> Bool {
 
 fn Game.can_book(self, baker: Baker) -> Bool {
   claim result == any batch in @batches {
-    batch.baker == baker and not batch.openings(@kitchen).is_empty()
+    batch.baker == baker and not batch.openings(@free_time).is_empty()
   }
 
   @batches.any(
-    batch => batch.baker == baker and not batch.is_booked() and not batch.is_spoiled(@kitchen)
+    batch => batch.baker == baker and not batch.is_booked() and not batch.is_spoiled(@free_time)
   )
 }
 
@@ -131,12 +131,12 @@ fn Game.can_book(self, baker: Baker) -> Bool {
 pub fn Game.turn(self) -> Baker? {
   // The game never ends while a batch could still be saved.
   claim (result is none)
-    == every batch in @batches { batch.is_booked() or batch.is_spoiled(@kitchen) }
+    == every batch in @batches { batch.is_booked() or batch.is_spoiled(@free_time) }
 
   // Nobody is ever asked for a move that they don't have.
   claim if result is some(baker) {
     any batch in @batches {
-      batch.baker == baker and not batch.openings(@kitchen).is_empty()
+      batch.baker == baker and not batch.openings(@free_time).is_empty()
     }
   }
 
@@ -152,15 +152,15 @@ pub spec fn Game.is_legal(self, move: Move) -> Bool {
 
   @batches.get(move.batch) is some(batch)
     and @turn() == batch.baker
-    and not batch.is_spoiled(@kitchen)
-    and batch.can_reach(@kitchen, batch.starts.size, move.start)
+    and not batch.is_spoiled(@free_time)
+    and batch.can_reach(@free_time, batch.starts.size, move.start)
 }
 
 pub fn Game.allows(self, move: Move) -> Bool {
   claim result == @is_legal(move)
 
   batch = @batches.get(move.batch) else return false
-  @turn() == batch.baker and batch.openings(@kitchen).has(move.start)
+  @turn() == batch.baker and batch.openings(@free_time).has(move.start)
 }
 
 pub fn Game.play(edit self, move: Move) {
@@ -199,7 +199,7 @@ pub fn Game.play(edit self, move: Move) {
 
 fn Game.add_booking(edit self, move: Move, step: Step) {
   proved require move.batch < @batches.size and @batches[move.batch].next_step() == step
-  proved require has_room(@kitchen, step, move.start)
+  proved require has_room(@free_time, step, move.start)
     and @batches[move.batch].is_ready_at(move.start)
 
   prove every other in @batches {
@@ -209,7 +209,7 @@ fn Game.add_booking(edit self, move: Move, step: Step) {
   }
 
   @batches[move.batch].book(move.start)
-  @kitchen.reserve(step.task.station, move.start, step.length)
+  @free_time.reserve(step.task.station, move.start, step.length)
 }
 
 // The game after this move, or none if the move isn't allowed.
@@ -247,10 +247,10 @@ pub fn Game.moves(self) -> List<Move> {
     invariant every move in moves { move.batch < index }
     invariant are_in_order(moves)
     invariant moves.is_empty() == every other in @batches[..index] {
-      other.baker != baker or other.openings(@kitchen).is_empty()
+      other.baker != baker or other.openings(@free_time).is_empty()
     }
 
-    if batch.baker == baker { moves.append(moves_at(index, batch.openings(@kitchen))) }
+    if batch.baker == baker { moves.append(moves_at(index, batch.openings(@free_time))) }
   }
 
   moves

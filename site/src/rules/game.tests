@@ -36,17 +36,17 @@ test "ten minutes of pita ruin the rye, and win the morning" {
 
 test "a baker may give up a batch, and is then skipped" {
   game = played([:rye], [:pita], [(0, 23), (1, 0)])
-  expect game.batches[0].is_spoiled(game.kitchen)
+  expect game.batches[0].is_spoiled(game.free_time)
   expect game.turn() == :red
-  expect not game.kitchen.free(:mixer).has(23)
+  expect not game.free_time.free(:mixer).has(23)
 }
 
 fn expect_windows_match_model(game: Game) {
   for batch in game.batches {
     plans = model.plans_of(game, batch)
-    expect batch.is_spoiled(game.kitchen) == plans.is_empty()
+    expect batch.is_spoiled(game.free_time) == plans.is_empty()
     for index in batch.starts.size..batch.recipe.steps.size {
-      window = batch.window(game.kitchen, index)
+      window = batch.window(game.free_time, index)
       for slot in 0..24 {
         expect window.has(slot) == plans.any(plan => plan[index] == slot)
       }
@@ -63,9 +63,9 @@ test "through a random game, every window matches a search of all the plans" (
   var game = Game(breads[..4], breads[4..], setup: setup)
   while rng.choice(game.moves()) is some(move) {
     batch = copy game.batches[move.batch]
-    is_in_window = batch.window(game.kitchen, batch.starts.size).has(move.start)
+    is_in_window = batch.window(game.free_time, batch.starts.size).has(move.start)
     game.play(move)
-    expect game.batches[move.batch].is_spoiled(game.kitchen) == not is_in_window
+    expect game.batches[move.batch].is_spoiled(game.free_time) == not is_in_window
     expect_windows_match_model(game)
   }
 

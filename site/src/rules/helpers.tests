@@ -1,5 +1,5 @@
 import ./game { Game, Move }
-import ./kitchen { Station }
+import ./equipment { Station }
 import ./recipes { Bread }
 import ./shop { Order, Setup }
 import ./slots { Slot, Slots, clock_time }

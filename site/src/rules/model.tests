@@ -1,7 +1,7 @@
 // A slow model, which looks at the bookings themselves and tries every way of finishing a batch.
 import ./batch { Batch }
 import ./game { Game }
-import ./kitchen { Station }
+import ./equipment { Station }
 import ./shop { Setup }
 
 // The shop's jobs, by the minutes after 3:00 at which a slot begins.

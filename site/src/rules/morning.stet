@@ -1,7 +1,7 @@
 // What happens to each batch when the morning is run by its bookings.
 import ./batch { Baker, Batch }
 import ./game { Game }
-import ./kitchen { Kitchen }
+import ./equipment { FreeTime }
 import ./plans { has_a_plan }
 import ./recipes { Task }
 import ./slots { Stretch, slot_count }
@@ -24,12 +24,12 @@ spec fn is_overdue(batch: Batch, slot: Int) -> Bool {
 }
 
 // How a batch stands during this slot. `slot_count` stands for the time after the shop has opened.
-pub fn stage_at(batch: Batch, kitchen: Kitchen, slot: Int) -> Stage {
+pub fn stage_at(batch: Batch, free_time: FreeTime, slot: Int) -> Stage {
   // A batch is only shown spoiled if no plan fits it.
-  claim if result == :spoiled { not has_a_plan(batch, kitchen) }
+  claim if result == :spoiled { not has_a_plan(batch, free_time) }
 
   // Such a batch spoils when its time runs out, and no sooner.
-  claim if not has_a_plan(batch, kitchen) and result is not :working(_, _) {
+  claim if not has_a_plan(batch, free_time) and result is not :working(_, _) {
     (result == :spoiled) == is_overdue(batch, slot)
   }
 
@@ -56,7 +56,7 @@ pub fn stage_at(batch: Batch, kitchen: Kitchen, slot: Int) -> Stage {
   claim (result == :baked) == is_done_by(batch, slot)
 
   index = batch.starts.find_last_where(start => start <= slot) else {
-    return if slot >= slot_count and batch.is_spoiled(kitchen) { :spoiled } else { :unmixed }
+    return if slot >= slot_count and batch.is_spoiled(free_time) { :spoiled } else { :unmixed }
   }
 
   step = batch.recipe.steps[index]
@@ -65,7 +65,7 @@ pub fn stage_at(batch: Batch, kitchen: Kitchen, slot: Int) -> Stage {
   if index == batch.recipe.steps.size - 1 { return :baked }
 
   // Dough whose next step can't be booked rises for as long as it can.
-  is_stranded = index == batch.starts.size - 1 and batch.is_spoiled(kitchen)
+  is_stranded = index == batch.starts.size - 1 and batch.is_spoiled(free_time)
   if is_stranded and slot >= min(time.end + step.max_rise, slot_count) { return :spoiled }
   :rising(time.end)
 }
@@ -74,8 +74,8 @@ pub fn stage_at(batch: Batch, kitchen: Kitchen, slot: Int) -> Stage {
 pub proof fn ends_baked_or_spoiled(game: Game) {
   claim if game.turn() is none {
     every batch in game.batches {
-      stage_at(batch, game.kitchen, slot_count)
-        == if has_a_plan(batch, game.kitchen) { Stage.baked } else { Stage.spoiled }
+      stage_at(batch, game.free_time, slot_count)
+        == if has_a_plan(batch, game.free_time) { Stage.baked } else { Stage.spoiled }
     }
   }
 }
@@ -92,7 +92,7 @@ pub fn loaves_by(game: Game, baker: Baker, slot: Int) -> Int {
   claim if slot == slot_count { result == game.loaves(baker) }
 
   game.batches.sum(
-    batch => if batch.baker == baker and stage_at(batch, game.kitchen, slot) == :baked {
+    batch => if batch.baker == baker and stage_at(batch, game.free_time, slot) == :baked {
       Int(batch.recipe.loaves)
     } else {
       0

@@ -1,7 +1,7 @@
 // What the page says about a game: its bookings, how each batch stands, and what a move would do.
 import ./batch { Baker, Batch }
 import ./game { Game, Move }
-import ./kitchen { Kitchen }
+import ./equipment { FreeTime }
 import ./plans { has_a_plan }
 import ./recipes { Bread, Step, Task }
 import ./slots { Slot, Slots, Stretch, are_separate, slot_count }
@@ -108,40 +108,40 @@ pub fn window_times(game: Game, position: Size, index: Int) -> List<Stretch> {
   claim every slot: Int {
     (any time in result { time.covers(slot) })
       == (index >= game.batches[position].starts.size
-        and could_take_up(game.batches[position], game.kitchen, index, slot))
+        and could_take_up(game.batches[position], game.free_time, index, slot))
   }
 
   claim are_separate(result)
 
   batch = game.batches[position]
   if index < batch.starts.size { return [] }
-  window_slots(batch, game.kitchen, index).stretches()
+  window_slots(batch, game.free_time, index).stretches()
 }
 
-spec fn could_take_up(batch: Batch, kitchen: Kitchen, index: Int, slot: Int) -> Bool {
+spec fn could_take_up(batch: Batch, free_time: FreeTime, index: Int, slot: Int) -> Bool {
   require 0 <= index < batch.recipe.steps.size
 
   any plan: List<Int> {
-    plans.fits(plan, batch, kitchen)
+    plans.fits(plan, batch, free_time)
       and plan[index] <= slot < plan[index] + batch.recipe.steps[index].length
   }
 }
 
-fn window_slots(batch: Batch, kitchen: Kitchen, index: Int) -> Slots {
+fn window_slots(batch: Batch, free_time: FreeTime, index: Int) -> Slots {
   require batch.starts.size <= index < batch.recipe.steps.size
   claim every slot: Int {
-    result.has(slot) == could_take_up(batch, kitchen, index, slot)
+    result.has(slot) == could_take_up(batch, free_time, index, slot)
   }
 
-  window = batch.window(kitchen, index)
+  window = batch.window(free_time, index)
   prove every start: Int {
-    window.has(start) == plans.is_in_a_plan(batch, kitchen, index, start)
+    window.has(start) == plans.is_in_a_plan(batch, free_time, index, start)
   } by {
-    plans.window_is_exact(batch, kitchen, index, start)
+    plans.window_is_exact(batch, free_time, index, start)
   }
 
   prove every plan: List<Int> {
-    if plans.fits(plan, batch, kitchen) {
+    if plans.fits(plan, batch, free_time) {
       window.has(plan[index]) and plan[index] + batch.recipe.steps[index].length <= slot_count
     }
   }
@@ -155,49 +155,49 @@ pub type Status = open | at_risk | safe | spoiled
 pub fn status(game: Game, position: Size) -> Status {
   require position < game.batches.size
   spec judged = game.batches[position]
-  claim (result == :spoiled) == not has_a_plan(judged, game.kitchen)
+  claim (result == :spoiled) == not has_a_plan(judged, game.free_time)
   claim (result == :safe) == (judged.starts.size == judged.recipe.steps.size)
   claim (result == :at_risk)
-    == (has_a_plan(judged, game.kitchen)
-      and any other in game.batches { could_ruin(other, judged, game.kitchen) })
+    == (has_a_plan(judged, game.free_time)
+      and any other in game.batches { could_ruin(other, judged, game.free_time) })
 
   batch = game.batches[position]
   if batch.is_booked() { return :safe }
-  if batch.is_spoiled(game.kitchen) { return :spoiled }
+  if batch.is_spoiled(game.free_time) { return :spoiled }
   if game.batches.any(other => threatens(game, other, batch)) { :at_risk } else { :open }
 }
 
 // The attacker is the other baker's, and may book its next step across all of the victim's plans.
-spec fn could_ruin(attacker: Batch, victim: Batch, kitchen: Kitchen) -> Bool {
+spec fn could_ruin(attacker: Batch, victim: Batch, free_time: FreeTime) -> Bool {
   step = attacker.recipe.steps.get(attacker.starts.size) else return false
-  attacker.baker != victim.baker and has_a_plan(attacker, kitchen) and any start: Slot {
-    attacker.can_reach(kitchen, attacker.starts.size, start)
-      and blocks_every_plan(step, start, victim, kitchen)
+  attacker.baker != victim.baker and has_a_plan(attacker, free_time) and any start: Slot {
+    attacker.can_reach(free_time, attacker.starts.size, start)
+      and blocks_every_plan(step, start, victim, free_time)
   }
 }
 
-spec fn blocks_every_plan(step: Step, start: Slot, victim: Batch, kitchen: Kitchen) -> Bool {
+spec fn blocks_every_plan(step: Step, start: Slot, victim: Batch, free_time: FreeTime) -> Bool {
   not any plan: List<Int> {
-    plans.fits(plan, victim, kitchen) and plans.avoids(plan, victim, step, start)
+    plans.fits(plan, victim, free_time) and plans.avoids(plan, victim, step, start)
   }
 }
 
 fn threatens(game: Game, attacker: Batch, victim: Batch) -> Bool {
-  claim result == could_ruin(attacker, victim, game.kitchen)
+  claim result == could_ruin(attacker, victim, game.free_time)
 
   if attacker.baker == victim.baker { return false }
   step = attacker.next_step() else return false
-  attacker.openings(game.kitchen)
+  attacker.openings(game.free_time)
     .list()
-    .any(start => would_spoil(step, start, victim, game.kitchen))
+    .any(start => would_spoil(step, start, victim, game.free_time))
 }
 
-fn would_spoil(step: Step, start: Slot, victim: Batch, kitchen: Kitchen) -> Bool {
-  claim result == blocks_every_plan(step, start, victim, kitchen)
+fn would_spoil(step: Step, start: Slot, victim: Batch, free_time: FreeTime) -> Bool {
+  claim result == blocks_every_plan(step, start, victim, free_time)
 
-  var busier = copy kitchen
+  var busier = copy free_time
   busier.reserve(step.task.station, start, step.length)
-  proof plans.a_booking_rules_out_the_plans_in_its_way(victim, kitchen, busier, step, start)
+  proof plans.a_booking_rules_out_the_plans_in_its_way(victim, free_time, busier, step, start)
   proof plans.spoiled_just_when_nothing_fits(victim, busier)
 
   victim.is_spoiled(busier)
@@ -222,7 +222,7 @@ spec fn loaves_where(batches: [Batch], is_counted: fn(Batch) -> Bool) -> Int {
 pub fn tally(game: Game, baker: Baker) -> Tally {
   // A loaf is counted as spoiled just when no plan fits its batch.
   claim result.spoiled
-    == loaves_where(game.batches, it => it.baker == baker and not has_a_plan(it, game.kitchen))
+    == loaves_where(game.batches, it => it.baker == baker and not has_a_plan(it, game.free_time))
   claim result.safe == loaves_where(
     game.batches,
     it => it.baker == baker and it.starts.size == it.recipe.steps.size,
@@ -231,13 +231,13 @@ pub fn tally(game: Game, baker: Baker) -> Tally {
     game.batches,
     it => it.baker == baker
       and it.starts.size < it.recipe.steps.size
-      and has_a_plan(it, game.kitchen),
+      and has_a_plan(it, game.free_time),
   )
 
   var in_play = 0, spoiled = 0
   for batch in game.batches {
     if batch.baker != baker or batch.is_booked() { continue }
-    if batch.is_spoiled(game.kitchen) {
+    if batch.is_spoiled(game.free_time) {
       spoiled += batch.recipe.loaves
     } else {
       in_play += batch.recipe.loaves
@@ -253,7 +253,7 @@ pub data Effect { booking: Booking, spoiled: List<Size>, squeezed: List<Size> }
 
 // There's a batch at this position, and no plan fits it.
 pub spec fn is_lost(game: Game, position: Int) -> Bool {
-  game.batches.get(position) is some(batch) and not has_a_plan(batch, game.kitchen)
+  game.batches.get(position) is some(batch) and not has_a_plan(batch, game.free_time)
 }
 
 // It's none if the move isn't allowed.
@@ -279,8 +279,8 @@ pub fn effect_of(game: Game, move: Move) -> Effect? {
       spoiled.has(other) == (other < position and is_lost(next, other) and not is_lost(game, other))
     }
 
-    if game.batches[position].is_spoiled(game.kitchen) { continue }
-    if batch.is_spoiled(next.kitchen) {
+    if game.batches[position].is_spoiled(game.free_time) { continue }
+    if batch.is_spoiled(next.free_time) {
       spoiled.push(position)
     } else if batch.baker != booking.baker and starts_left(next, batch) < starts_left(game, batch) {
       squeezed.push(position)
@@ -296,17 +296,17 @@ pub fn gives_up(game: Game, move: Move) -> Bool {
 
   batch = game.batches[move.batch]
   proof if game.after(move) is some(next) {
-    plans.window_is_exact(batch, game.kitchen, batch.starts.size, move.start)
+    plans.window_is_exact(batch, game.free_time, batch.starts.size, move.start)
     plans.a_booking_keeps_the_plans_that_it_follows(
       batch,
       next.batches[move.batch],
-      game.kitchen,
-      next.kitchen,
+      game.free_time,
+      next.free_time,
       move.start,
     )
   }
 
-  not batch.window(game.kitchen, batch.starts.size).has(move.start)
+  not batch.window(game.free_time, batch.starts.size).has(move.start)
 }
 
 // No later move brings a spoiled batch back.
@@ -319,7 +319,7 @@ pub proof fn spoiled_for_good(game: Game, move: Move, position: Size) {
     batch = game.batches[position]
     prove identical(next.batches[position], batch)
     plans.a_booking_rules_out_the_plans_in_its_way(
-      batch, game.kitchen, next.kitchen, step, move.start,
+      batch, game.free_time, next.free_time, step, move.start,
     )
   }
 }
@@ -327,7 +327,7 @@ pub proof fn spoiled_for_good(game: Game, move: Move, position: Size) {
 fn starts_left(game: Game, batch: Batch) -> Int {
   var count = 0
   for index in batch.starts.size..batch.recipe.steps.size {
-    count += batch.window(game.kitchen, index).count()
+    count += batch.window(game.free_time, index).count()
   }
 
   count

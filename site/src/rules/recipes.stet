@@ -1,5 +1,5 @@
 // The bakery's recipes. Every time here is in slots.
-import ./kitchen { Station }
+import ./equipment { Station }
 import ./slots { Span }
 
 pub table Task | station: Station | label: Str | doing: Str {

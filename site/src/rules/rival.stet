@@ -4,7 +4,7 @@
 import random { Rng }
 import ./batch { Baker, Batch }
 import ./game { Game, Move }
-import ./kitchen { Kitchen }
+import ./equipment { FreeTime }
 
 // `depth` is how many bookings a rival looks ahead, and `whim` is how far it may misjudge one, in
 // hundredths of a loaf.
@@ -34,12 +34,12 @@ table chance_of_step(spare_starts: Int) -> Int {
 }
 
 // What a batch is likely to bring in, in hundredths of a loaf.
-fn prospect(batch: Batch, kitchen: Kitchen) -> Int {
+fn prospect(batch: Batch, free_time: FreeTime) -> Int {
   claim 0 <= result <= batch.recipe.loaves * 100
 
   var worth: Int = batch.recipe.loaves * 100
   for index in batch.starts.size..batch.recipe.steps.size {
-    starts = batch.window(kitchen, index).count()
+    starts = batch.window(free_time, index).count()
     if starts == 0 { return 0 }
     worth = worth * chance_of_step(starts - batch.recipe.steps[index].length) / 100
   }
@@ -52,7 +52,7 @@ fn lead(game: Game, baker: Baker) -> Int {
   claim -lead_limit <= result <= lead_limit
 
   game.batches.sum(batch => {
-    worth = prospect(batch, game.kitchen)
+    worth = prospect(batch, game.free_time)
     if batch.baker == baker { worth } else { -worth }
   })
 }

@@ -57,7 +57,7 @@ pub fn Round.replay(self) -> Replay? {
   // No batch starts a morning spoiled, and lists that fit can always be played.
   claim if @moves.is_empty() { (result is not none) == @deal.fits(@setup) }
   claim if @moves.is_empty() and result is some(replay) {
-    every batch in replay.game.batches { not batch.is_spoiled(replay.game.kitchen) }
+    every batch in replay.game.batches { not batch.is_spoiled(replay.game.free_time) }
   }
 
   // A batch that any move is said to have spoiled still has no plan, so its epitaph stays true.

@@ -1,6 +1,6 @@
 // The kitchens that a morning can be played in, by the jobs that the shop has booked for itself.
 import ./batch { Batch }
-import ./kitchen { Kitchen, Station }
+import ./equipment { FreeTime, Station }
 import ./recipes { Bread }
 import ./slots { Slot, Span, Stretch, slot_count }
 
@@ -83,21 +83,21 @@ pub spec fn Setup.takes(self, station: Station, slot: Int) -> Bool {
   }
 }
 
-// The kitchen before either baker has booked anything.
-pub fn Setup.kitchen(self) -> Kitchen {
+// The equipment's free time before either baker has booked anything.
+pub fn Setup.free_time(self) -> FreeTime {
   claim every station: Station {
     every slot: Slot { result.free(station).has(slot) == not @takes(station, slot) }
   }
 
-  var kitchen = Kitchen()
-  for job in @jobs() { kitchen.reserve(job.station, job.start, job.length) }
+  var free_time = FreeTime()
+  for job in @jobs() { free_time.reserve(job.station, job.start, job.length) }
 
-  kitchen
+  free_time
 }
 
 // A long special order can leave a recipe no room, even before anything is booked.
 pub fn Setup.has_room_for(self, bread: Bread) -> Bool {
-  not Batch(:blue, bread.recipe()).is_spoiled(@kitchen())
+  not Batch(:blue, bread.recipe()).is_spoiled(@free_time())
 }
 
 // The recipes that may be dealt in this kitchen.

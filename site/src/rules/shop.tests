@@ -16,7 +16,7 @@ test times_of {
 }
 
 test "every recipe fits in every standard kitchen" {
-  expect not Batch(:blue, each(Bread.all).recipe()).is_spoiled(each(standard_setups).kitchen())
+  expect not Batch(:blue, each(Bread.all).recipe()).is_spoiled(each(standard_setups).free_time())
 }
 
 expect times_of(special_order(:bench, "6:30", 30)) == "bench 6:30–7:00"

@@ -1,6 +1,6 @@
 // The picture of the bakery, which stands still until the morning is played.
 import ../rules/batch { Baker }
-import ../rules/kitchen { Station }
+import ../rules/equipment { Station }
 import ../rules/outlook
 import ../rules/slots { clock_time }
 import ../state/playback

@@ -43,7 +43,7 @@ pub view Batches(baker: Baker) {
 
 view BatchFigure(batch: Batch, shelf: Point) {
   live stage = if playback.has_begun {
-    morning.stage_at(batch, session.game.kitchen, playback.slot)
+    morning.stage_at(batch, session.game.free_time, playback.slot)
   } else {
     :unmixed
   }

@@ -1,7 +1,7 @@
 // Where everything in the scene is at a given time, which is in slots.
 import math { pi }
 import ../rules/batch { Baker }
-import ../rules/kitchen { Station }
+import ../rules/equipment { Station }
 import ../rules/outlook { Booking }
 import ../rules/slots { Stretch }
 

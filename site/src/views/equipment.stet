@@ -1,6 +1,6 @@
 // The rows for the mixer, the bench and the oven, where the bookings are made.
 import ../rules/game { Move }
-import ../rules/kitchen { Station }
+import ../rules/equipment { Station }
 import ../rules/outlook { Booking }
 import ../rules/shop { Job }
 import ../rules/slots { Slot, Stretch, clock_time }

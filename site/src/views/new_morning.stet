@@ -1,7 +1,7 @@
 // The dialog that deals a new morning.
 import widgets/dialog
 import ../rules/deal { Workload, can_deal }
-import ../rules/kitchen { Station }
+import ../rules/equipment { Station }
 import ../rules/matches { MatchLength }
 import ../rules/rival { Rival }
 import ../rules/shop { Order, OrderLength, Setup, longest_order, standard_setups }

@@ -1,6 +1,6 @@
 // The sign for each piece of equipment, which tells them apart without color.
 import icons { Icon }
-import ../rules/kitchen { Station }
+import ../rules/equipment { Station }
 
 pub view StationIcon(station: Station) {
   match station {

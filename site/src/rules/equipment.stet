@@ -1,20 +1,22 @@
 // The shared equipment, and when each piece of it is free.
 import ./slots { Slot, Slots, Span }
 
+// A piece of equipment.
 pub table Station | label: Str {
   mixer           | "Mixer"
   bench           | "Bench"
   oven            | "Oven"
 }
 
-pub type Kitchen { mixer: Slots, bench: Slots, oven: Slots }
+// The slots that neither the shop nor a baker has booked.
+pub type FreeTime { mixer: Slots, bench: Slots, oven: Slots }
 
-pub fn Kitchen.new() -> Kitchen {
+pub fn FreeTime.new() -> FreeTime {
   all = Slots.whole_morning()
-  Kitchen { mixer: all, bench: all, oven: all }
+  FreeTime { mixer: all, bench: all, oven: all }
 }
 
-pub fn Kitchen.free(self, station: Station) -> Slots {
+pub fn FreeTime.free(self, station: Station) -> Slots {
   match station {
     :mixer => @mixer
     :bench => @bench
@@ -22,7 +24,7 @@ pub fn Kitchen.free(self, station: Station) -> Slots {
   }
 }
 
-pub fn Kitchen.reserve(edit self, station: Station, start: Slot, length: Span) {
+pub fn FreeTime.reserve(edit self, station: Station, start: Slot, length: Span) {
   claim every other: Station {
     every slot: Int {
       @free(other).has(slot)
