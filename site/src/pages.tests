@@ -4,11 +4,11 @@ import test_tabs { BrowserTab, css, open_blank_tab, open_tab, wait }
 import ./rules/batch { Baker }
 import ./rules/deal { even_deal }
 import ./rules/game { Move }
+import ./rules/kitchen { Kitchen }
 import ./rules/matches { Match, MatchLength }
 import ./rules/recipes { Bread }
 import ./rules/rival { Rival }
 import ./rules/round { Round }
-import ./rules/shop { Setup }
 import ./rules/slots { Slot, Slots, clock_time }
 
 // Each move is a batch and a start.
@@ -18,14 +18,14 @@ pub fn round_of(
   moves: [(Size, Slot)],
   rival: Rival? = none,
   first: Baker = :blue,
-  setup: Setup = :empty,
+  kitchen: Kitchen = :empty,
 ) -> Round {
   Round {
     rival,
     deal: even_deal(blue, red) else panic("the page only loads an even deal"),
     first,
     moves: moves.map(((batch, start)) => Move { batch, start }),
-    setup,
+    kitchen: kitchen,
   }
 }
 
@@ -35,10 +35,14 @@ pub fn open_round(
   red: [Bread],
   moves: [(Size, Slot)],
   rival: Rival? = none,
-  setup: Setup = :empty,
+  kitchen: Kitchen = :empty,
 ) -> BrowserTab {
   tab = open_tab("/")
-  tab.store(:local, "round", json.encode(round_of(blue, red, moves, rival: rival, setup: setup)))
+  tab.store(
+    :local,
+    "round",
+    json.encode(round_of(blue, red, moves, rival: rival, kitchen: kitchen)),
+  )
   tab.reload()
   tab
 }
@@ -73,9 +77,9 @@ fn move_for(booking: Str, breads: [Bread]) -> (Size, Slot) {
 }
 
 // Two people have the first round's lists.
-pub fn open_after(bookings: [Text], setup: Setup = :empty) -> BrowserTab {
+pub fn open_after(bookings: [Text], kitchen: Kitchen = :empty) -> BrowserTab {
   breads: List<Bread> = [:sourdough, :brioche, :pita, :croissant, :rye, :pretzel]
-  open_round(breads[..3], breads[3..], bookings.map(it => move_for(it, breads)), setup: setup)
+  open_round(breads[..3], breads[3..], bookings.map(it => move_for(it, breads)), kitchen: kitchen)
 }
 
 // The baker who opens makes 8 loaves of sourdough, and the other makes 7 croissants.

@@ -41,7 +41,7 @@ fn open_last_morning() -> BrowserTab {
     [(3, 4), (2, 11), (4, 6)],
     rival: :master,
     first: :red,
-    setup: :wedding_cake,
+    kitchen: :wedding_cake,
   )
   pages.open_match_at(:six, [(18, 20); 5], today)
 }

@@ -6,8 +6,8 @@ import ./rules/batch { Batch }
 import ./rules/deal { deal }
 import ./rules/game { Game, Move }
 import ./rules/helpers { special_order }
+import ./rules/kitchen { Kitchen }
 import ./rules/model
-import ./rules/shop { Setup }
 import ./rules/slots { clock_time }
 
 with test_tabs
@@ -88,20 +88,20 @@ fn button_for(game: Game, move: Move) -> Text {
 
 test "through a whole game, the bars and the buttons match a search of all the plans" {
   set_time_limit(120s)
-  (seed, setup) = each(
-    (0, Setup.empty),
-    (1, Setup.empty),
-    (2, Setup.empty),
-    (3, Setup.empty),
-    (4, Setup.cafe_order),
-    (5, Setup.cold_oven),
-    (6, Setup.wedding_cake),
+  (seed, kitchen) = each(
+    (0, Kitchen.empty),
+    (1, Kitchen.empty),
+    (2, Kitchen.empty),
+    (3, Kitchen.empty),
+    (4, Kitchen.cafe_order),
+    (5, Kitchen.cold_oven),
+    (6, Kitchen.wedding_cake),
     (7, special_order(:bench, "4:10", 100)),
   )
   var rng = random.new(seed)
-  lists = deal(:quiet, edit rng, setup: setup)
-  var game = Game(lists.blue, lists.red, setup: setup)
-  tab = pages.open_round(lists.blue, lists.red, [], setup: setup)
+  lists = deal(:quiet, edit rng, kitchen: kitchen)
+  var game = Game(lists.blue, lists.red, kitchen: kitchen)
+  tab = pages.open_round(lists.blue, lists.red, [], kitchen: kitchen)
   while rng.choice(game.moves()) is some(move) {
     step = game.batches[move.batch].next_step() else panic("it has a move")
     tab.click(game.batches[move.batch].recipe.bread.label)

@@ -3,13 +3,13 @@ import ./rules/batch { Baker, Batch }
 import ./rules/clashes { Pair }
 import ./rules/deal { Workload }
 import ./rules/game { Game }
+import ./rules/kitchen { Kitchen }
 import ./rules/matches { total }
 import ./rules/outlook { Booking, Effect, Status }
 import ./rules/recipes { Bread, Recipe }
 import ./rules/record { Outcome, Record }
 import ./rules/rival { Rival }
 import ./rules/round { Round, Score }
-import ./rules/shop { Setup }
 import ./rules/slots { slot_minutes }
 
 pub fn name(round: Round, baker: Baker) -> Str {
@@ -209,8 +209,8 @@ pub fn record_against(record: Record, rival: Rival) -> Text {
 }
 
 // Names the recipes that aren't dealt in this kitchen. It's none if there's room for them all.
-pub fn left_out(setup: Setup) -> Text? {
-  breads = Bread.all.filter(bread => not setup.has_room_for(bread))
+pub fn left_out(kitchen: Kitchen) -> Text? {
+  breads = Bread.all.filter(bread => not kitchen.has_room_for(bread))
   if breads.is_empty() { return none }
 
   names = listed(breads.map(bread => bread.label.lower_ascii()))

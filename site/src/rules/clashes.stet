@@ -1,8 +1,8 @@
 // Two of a baker's batches clash if each could still be finished alone, but not both. That's only a
 // warning, so nothing else in the rules depends on it.
 import ./batch { Batch, has_room }
-import ./game { Game }
 import ./equipment { FreeTime }
+import ./game { Game }
 import ./outlook { positions }
 import ./plans { adds_booking, avoids, fits, has_a_plan }
 import ./slots { Slot }

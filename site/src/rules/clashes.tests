@@ -1,8 +1,8 @@
 import random
 import ./deal { Workload, deal }
 import ./helpers { played }
+import ./kitchen { standard_kitchens }
 import ./model
-import ./shop { standard_setups }
 
 test "two batches clash if they need the oven at once, but only if they're one baker's" {
   // The sourdough is in the oven until 6:40 at the soonest, and the brioche has to go in at 6:30.
@@ -21,7 +21,7 @@ test "through a random game, the clashes match a search of every two plans" {
   var rng = random.new(seed)
   lists = deal(each(Workload.all), edit rng)
   var game =
-    Game(lists.blue, lists.red, setup: standard_setups[if seed < 20 { 0 } else { seed % 4 }])
+    Game(lists.blue, lists.red, kitchen: standard_kitchens[if seed < 20 { 0 } else { seed % 4 }])
   while rng.choice(game.moves()) is some(move) {
     before = copy game
     game.play(move)

@@ -1,8 +1,8 @@
 // Deals each baker a list of recipes.
 import json { Json }
 import random { Rng }
+import ./kitchen { Kitchen }
 import ./recipes { Bread }
-import ./shop { Setup }
 
 pub const most_recipes = 5
 
@@ -60,8 +60,8 @@ pub fn Deal.swapped(self) -> Deal {
 }
 
 // No batch of these lists would start a morning in this kitchen spoiled.
-pub fn Deal.fits(self, setup: Setup) -> Bool {
-  @blue.all(bread => setup.has_room_for(bread)) and @red.all(bread => setup.has_room_for(bread))
+pub fn Deal.fits(self, kitchen: Kitchen) -> Bool {
+  @blue.all(bread => kitchen.has_room_for(bread)) and @red.all(bread => kitchen.has_room_for(bread))
 }
 
 // Whether these batches can give Blue and Red this many more each, and cancel Blue's lead in
@@ -77,19 +77,19 @@ fn can_even_out(loaves: [Int], blue: Int, red: Int, lead: Int) -> Bool {
 }
 
 // Whether the recipes that fit this kitchen can make two even lists of this length.
-pub fn can_deal(workload: Workload, setup: Setup) -> Bool {
-  loaves = setup.breads().map(bread => Int(bread.recipe().loaves))
+pub fn can_deal(workload: Workload, kitchen: Kitchen) -> Bool {
+  loaves = kitchen.breads().map(bread => Int(bread.recipe().loaves))
   can_even_out(loaves, workload.recipes_each, workload.recipes_each, 0)
 }
 
 // Each list has its largest batch first.
-pub fn deal(workload: Workload, edit rng: Rng, setup: Setup = :empty) -> Deal {
-  require can_deal(workload, setup)
+pub fn deal(workload: Workload, edit rng: Rng, kitchen: Kitchen = :empty) -> Deal {
+  require can_deal(workload, kitchen)
   claim result.blue.size == workload.recipes_each and result.red.size == workload.recipes_each
-  claim result.fits(setup)
+  claim result.fits(kitchen)
 
   count = workload.recipes_each
-  choices = setup.breads()
+  choices = kitchen.breads()
   loop {
     breads = rng.sample(choices, 2 * count)
     blue = breads[..count].sorted_by(bread => -bread.recipe().loaves)

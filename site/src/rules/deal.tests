@@ -33,10 +33,10 @@ test "every special order is dealt lists that fit, unless there are none of that
   set_time_limit(120s)
   (workload, refusals) = each((Workload.quiet, 0), (Workload.busy, 1), (Workload.market, 19))
   var rng = random.new(0), refused = 0
-  for setup in every_special_order() {
-    expect can_deal(workload, setup) == has_an_even_deal(setup.breads(), workload.recipes_each)
-    if can_deal(workload, setup) {
-      expect deal(workload, edit rng, setup: setup).fits(setup)
+  for kitchen in every_special_order() {
+    expect can_deal(workload, kitchen) == has_an_even_deal(kitchen.breads(), workload.recipes_each)
+    if can_deal(workload, kitchen) {
+      expect deal(workload, edit rng, kitchen: kitchen).fits(kitchen)
     } else {
       refused += 1
     }
@@ -50,6 +50,6 @@ test "an order that leaves room for every recipe gets the same lists as the empt
   seed: u32,
 ) {
   var rng = random.new(seed), same_rng = random.new(seed)
-  expect deal(workload, edit rng, setup: special_order(:oven, "3:00", 120))
+  expect deal(workload, edit rng, kitchen: special_order(:oven, "3:00", 120))
     == deal(workload, edit same_rng)
 }

@@ -1,8 +1,8 @@
 // A game is the two bakers' batches and the kitchen that they share.
 import ./batch { Baker, Batch, has_room }
 import ./equipment { FreeTime, Station }
+import ./kitchen { Kitchen }
 import ./recipes { Bread, Step }
-import ./shop { Setup }
 import ./slots { Slot, Slots, slot_count }
 
 // Books the next step of the batch at this position.
@@ -11,7 +11,7 @@ pub type IllegalMove {}
 
 pub type Game {
   pub readonly batches: List<Batch>,
-  pub readonly setup: Setup,
+  pub readonly kitchen: Kitchen,
   pub readonly free_time: FreeTime,
   // Whose turn it would be if both still had something to book.
   due: Baker,
@@ -31,14 +31,15 @@ pub type Game {
   // No booking overlaps one of the shop's jobs.
   claim every station: Station {
     every slot in 0..slot_count {
-      not (@setup.takes(station, slot) and any batch in @batches { occupies(batch, station, slot) })
+      not (@kitchen.takes(station, slot)
+        and any batch in @batches { occupies(batch, station, slot) })
     }
   }
   // The equipment is free at just the times that neither the shop nor a baker has booked.
   claim every station: Station {
     every slot in 0..slot_count {
       @free_time.free(station).has(slot)
-        == not (@setup.takes(station, slot)
+        == not (@kitchen.takes(station, slot)
           or any batch in @batches { occupies(batch, station, slot) })
     }
   }
@@ -73,7 +74,7 @@ spec fn occupies(batch: Batch, station: Station, slot: Int) -> Bool {
 // Each booking on a special order's equipment is over before the order, or begins after it.
 pub proof fn no_booking_overlaps_the_order(game: Game, position: Size, index: Size) {
   require position < game.batches.size and index < game.batches[position].starts.size
-  claim if game.setup is :special_order(order) {
+  claim if game.kitchen is :special_order(order) {
     batch = game.batches[position]
     batch.recipe.steps[index].task.station != order.station
       or end_of(batch, index) <= order.start
@@ -93,16 +94,21 @@ proof fn free_time_is_clear(step: Step, start: Int, batch: Batch) {
 }
 
 // Blue's batches come first in the list.
-pub fn Game.new(blue: [Bread], red: [Bread], first: Baker = :blue, setup: Setup = :empty) -> Game {
-  proved require every bread in blue { setup.has_room_for(bread) }
-  proved require every bread in red { setup.has_room_for(bread) }
+pub fn Game.new(
+  blue: [Bread],
+  red: [Bread],
+  first: Baker = :blue,
+  kitchen: Kitchen = :empty,
+) -> Game {
+  proved require every bread in blue { kitchen.has_room_for(bread) }
+  proved require every bread in red { kitchen.has_room_for(bread) }
 
   // Each baker gets the recipes that they were dealt, with nothing booked.
   claim result.batches.size == blue.size + red.size
   claim every i, bread in blue { is_fresh(result.batches[i], :blue, bread) }
   claim every i, bread in red { is_fresh(result.batches[blue.size + i], :red, bread) }
   claim if result.can_book(first) { result.turn() == first }
-  claim result.setup == setup
+  claim result.kitchen == kitchen
 
   // No batch starts a morning spoiled.
   claim every batch in result.batches { not batch.is_spoiled(result.free_time) }
@@ -110,7 +116,7 @@ pub fn Game.new(blue: [Bread], red: [Bread], first: Baker = :blue, setup: Setup 
   batches =
     blue.map(bread => Batch(:blue, bread.recipe())) + red.map(bread => Batch(:red, bread.recipe()))
 
-  Game { batches, setup, free_time: setup.free_time(), due: first }
+  Game { batches, kitchen, free_time: kitchen.free_time(), due: first }
 }
 
 spec fn is_fresh(batch: Batch, baker: Baker, bread: Bread) -> Bool {
@@ -187,7 +193,7 @@ pub fn Game.play(edit self, move: Move) {
   }
 
   // The shop's jobs stay as they are.
-  claim @setup == old @setup
+  claim @kitchen == old @kitchen
 
   if not @allows(move) { fail IllegalMove {} }
 

@@ -16,7 +16,7 @@ test "a booking may touch another, but not overlap it" {
 }
 
 test "a booking may touch one of the shop's jobs, which takes no turn and earns nothing" {
-  game = Game([:soda], [:bagel], setup: :cafe_order)
+  game = Game([:soda], [:bagel], kitchen: :cafe_order)
   expect game.moves().map(move => move.start)[..3] == [0, 1, 5]
   expect (game.loaves(:blue), game.loaves(:red), game.turn()) == (0, 0, :blue)
 }
@@ -56,11 +56,11 @@ fn expect_windows_match_model(game: Game) {
 
 test "through a random game, every window matches a search of all the plans" (
   seed: u32,
-  setup: Setup,
+  kitchen: Kitchen,
 ) {
   var rng = random.new(seed)
-  breads = rng.sample(setup.breads(), 8)
-  var game = Game(breads[..4], breads[4..], setup: setup)
+  breads = rng.sample(kitchen.breads(), 8)
+  var game = Game(breads[..4], breads[4..], kitchen: kitchen)
   while rng.choice(game.moves()) is some(move) {
     batch = copy game.batches[move.batch]
     is_in_window = batch.window(game.free_time, batch.starts.size).has(move.start)

@@ -4,10 +4,10 @@ import json { Json }
 import ./batch { Baker }
 import ./deal { Deal }
 import ./game { Move }
+import ./kitchen { standard_kitchens }
 import ./record { Outcome, Record }
 import ./rival { Rival }
 import ./round { Round, Score }
-import ./shop { standard_setups }
 
 // A single morning is kept as a match of one.
 pub table MatchLength | label: Str    | mornings: Size {
@@ -123,28 +123,28 @@ pub fn Match.next_morning(self, fresh: Deal) -> Match? {
   // unless it has a special order.
   claim if result?.today is some(next) {
     if @earlier.size % 2 == 0 {
-      next.setup == @today.setup
+      next.kitchen == @today.kitchen
         and next.deal.blue == @today.deal.red
         and next.deal.red == @today.deal.blue
     } else {
-      next.deal == fresh and match @today.setup {
-        :special_order(_) => next.setup == @today.setup
+      next.deal == fresh and match @today.kitchen {
+        :special_order(_) => next.kitchen == @today.kitchen
         else => any i in 0..4 {
-          @today.setup == standard_setups[i] and next.setup == standard_setups[(i + 1) % 4]
+          @today.kitchen == standard_kitchens[i] and next.kitchen == standard_kitchens[(i + 1) % 4]
         }
       }
     }
   }
 
   // No morning of a match has lists that don't fit its kitchen.
-  claim if result is some(next) and fresh.fits(@today.setup.next()) { next.today.replays() }
+  claim if result is some(next) and fresh.fits(@today.kitchen.next()) { next.today.replays() }
 
   if @is_last_morning() { return none }
   score = try @today.score()
   today = if @today.first == :blue {
     @today.swapped()
   } else {
-    Round { rival: @today.rival, deal: fresh, setup: @today.setup.next() }
+    Round { rival: @today.rival, deal: fresh, kitchen: @today.kitchen.next() }
   }
 
   Match { ..self, today, earlier: @earlier + [score] }

@@ -1,6 +1,6 @@
 import random { Rng }
 import ./deal { Workload }
-import ./shop { Setup }
+import ./kitchen { Kitchen }
 
 fn begin(opening: Round, length: MatchLength) -> Match {
   Match.single(opening).followed_by(opening, length)
@@ -50,20 +50,20 @@ fn play_out(edit current: Match, edit rng: Rng) -> (Int, Int) {
 test "a random match goes by pairs, keeps every morning's loaves, and outlasts saving" (
   rival: Rival?,
   length: MatchLength,
-  setup: Setup,
+  kitchen: Kitchen,
   seed: u32,
 ) {
   kitchens = ["Empty", "Café order", "Cold oven", "Wedding cake", "Empty", "Café order"]
   var rng = random.new(seed)
-  var lists = deal.deal(Workload.quiet, edit rng, setup: setup)
-  var current = begin(Round { rival, deal: lists, setup }, length)
+  var lists = deal.deal(Workload.quiet, edit rng, kitchen: kitchen)
+  var current = begin(Round { rival, deal: lists, kitchen: kitchen }, length)
   var loaves = List<(Int, Int)>()
   for morning in 0..length.mornings {
     is_second = morning % 2 == 1
-    if kitchens.find(setup.label()) is some(first) {
-      expect current.today.setup.label() == kitchens[first + morning / 2]
+    if kitchens.find(kitchen.label()) is some(first) {
+      expect current.today.kitchen.label() == kitchens[first + morning / 2]
     } else {
-      expect current.today.setup == setup
+      expect current.today.kitchen == kitchen
     }
 
     expect current.today.deal == if is_second { lists.swapped() } else { lists }
@@ -77,7 +77,7 @@ test "a random match goes by pairs, keeps every morning's loaves, and outlasts s
     expect total(scores, :red) == loaves.sum(it => it.1)
     expect read_match(json.encode(current)) == current
 
-    fresh = deal.deal(Workload.quiet, edit rng, setup: setup)
+    fresh = deal.deal(Workload.quiet, edit rng, kitchen: kitchen)
     if is_second { lists = fresh }
     next = current.next_morning(fresh)
     expect (next is none) == (morning == length.mornings - 1)

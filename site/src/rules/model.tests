@@ -1,11 +1,11 @@
 // A slow model, which looks at the bookings themselves and tries every way of finishing a batch.
 import ./batch { Batch }
-import ./game { Game }
 import ./equipment { Station }
-import ./shop { Setup }
+import ./game { Game }
+import ./kitchen { Kitchen }
 
 // The shop's jobs, by the minutes after 3:00 at which a slot begins.
-table shop_has(setup: Setup, station: Station, minute: Int) -> Bool {
+table shop_has(kitchen: Kitchen, station: Station, minute: Int) -> Bool {
   :cafe_order   | :mixer | 30..=49   => true
   :cafe_order   | :bench | 90..=109  => true
   :cafe_order   | :oven  | 150..=169 => true
@@ -24,11 +24,11 @@ fn is_taken(game: Game, station: Station, slot: Int) -> Bool {
     }
   }
 
-  if game.setup is :special_order(order) and order.station == station {
+  if game.kitchen is :special_order(order) and order.station == station {
     if order.start <= slot < order.start + order.length { return true }
   }
 
-  slot >= 24 or shop_has(game.setup, station, slot * 10)
+  slot >= 24 or shop_has(game.kitchen, station, slot * 10)
 }
 
 fn all_plans(game: Game, batch: Batch, so_far: List<Int>) -> List<List<Int>> {

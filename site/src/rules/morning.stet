@@ -1,7 +1,7 @@
 // What happens to each batch when the morning is run by its bookings.
 import ./batch { Baker, Batch }
-import ./game { Game }
 import ./equipment { FreeTime }
+import ./game { Game }
 import ./plans { has_a_plan }
 import ./recipes { Task }
 import ./slots { Stretch, slot_count }

@@ -1,7 +1,7 @@
 // What the page says about a game: its bookings, how each batch stands, and what a move would do.
 import ./batch { Baker, Batch }
-import ./game { Game, Move }
 import ./equipment { FreeTime }
+import ./game { Game, Move }
 import ./plans { has_a_plan }
 import ./recipes { Bread, Step, Task }
 import ./slots { Slot, Slots, Stretch, are_separate, slot_count }

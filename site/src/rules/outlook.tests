@@ -1,7 +1,7 @@
 import random
 import ./helpers { played }
+import ./kitchen { Kitchen }
 import ./model
-import ./shop { Setup }
 
 // The rye has to go into the oven at 7, 8 or 9, and the pita can go in from 8 to 11.
 fn standoff() -> Game {
@@ -57,11 +57,11 @@ fn is_squeezed(batch: Batch, game: Game, next: Game) -> Bool {
 
 test "through a random game, what a move squeezes matches a search of all the plans" (
   seed: u32,
-  setup: Setup,
+  kitchen: Kitchen,
 ) {
   var rng = random.new(seed)
-  breads = rng.sample(setup.breads(), 6)
-  var game = Game(breads[..3], breads[3..], setup: setup)
+  breads = rng.sample(kitchen.breads(), 6)
+  var game = Game(breads[..3], breads[3..], kitchen: kitchen)
   while rng.choice(game.moves()) is some(move) {
     before = copy game
     game.play(move)

@@ -2,8 +2,8 @@
 // It's stated in terms of plans, which give a start for each step. The page never makes one.
 import ./batch { Batch, has_room, may_follow }
 import ./equipment { FreeTime, Station }
+import ./kitchen { Kitchen }
 import ./recipes { Bread, Step }
-import ./shop { Setup }
 import ./slots { Slot, slot_count }
 
 // The plan keeps the batch's bookings, and goes on from them for as many steps as it has starts.
@@ -123,10 +123,10 @@ spec fn finished(plan: [Int], batch: Batch, free_time: FreeTime) -> [Int] {
 }
 
 // A kitchen has room for a recipe just when a fresh batch of it has a plan, whoever's it is.
-pub proof fn room_means_a_plan(batch: Batch, setup: Setup) {
+pub proof fn room_means_a_plan(batch: Batch, kitchen: Kitchen) {
   require batch.starts.is_empty() and batch.recipe == batch.recipe.bread.recipe()
-  claim setup.has_room_for(batch.recipe.bread) == has_a_plan(batch, setup.free_time())
-  claim setup.has_room_for(batch.recipe.bread) == not batch.is_spoiled(setup.free_time())
+  claim kitchen.has_room_for(batch.recipe.bread) == has_a_plan(batch, kitchen.free_time())
+  claim kitchen.has_room_for(batch.recipe.bread) == not batch.is_spoiled(kitchen.free_time())
 }
 
 // Every recipe fits the four standard kitchens. None has a job on the mixer from 3:50, on the bench
@@ -142,12 +142,12 @@ spec fn plan_for_a_standard_kitchen(bread: Bread) -> [Int] {
   }
 }
 
-pub proof fn every_recipe_fits_a_standard_kitchen(bread: Bread, setup: Setup) {
-  require setup is not :special_order(_)
-  claim setup.has_room_for(bread)
+pub proof fn every_recipe_fits_a_standard_kitchen(bread: Bread, kitchen: Kitchen) {
+  require kitchen is not :special_order(_)
+  claim kitchen.has_room_for(bread)
 
   batch = Batch(:blue, bread.recipe())
-  free_time = setup.free_time()
+  free_time = kitchen.free_time()
   prove every slot in 5..slot_count { free_time.free(:mixer).has(slot) }
   prove every slot in 11..16 { free_time.free(:bench).has(slot) }
   prove every slot in 17..slot_count { free_time.free(:oven).has(slot) }

@@ -3,8 +3,8 @@
 // squeeze the other baker's. It only proposes a move, which the game then checks.
 import random { Rng }
 import ./batch { Baker, Batch }
-import ./game { Game, Move }
 import ./equipment { FreeTime }
+import ./game { Game, Move }
 
 // `depth` is how many bookings a rival looks ahead, and `whim` is how far it may misjudge one, in
 // hundredths of a loaf.

@@ -3,9 +3,9 @@ import json { Json }
 import ./batch { Baker }
 import ./deal { Deal }
 import ./game { Game, Move }
+import ./kitchen { Kitchen }
 import ./outlook { Effect, is_lost }
 import ./rival { Rival }
-import ./shop { Setup }
 
 // The rival plays red. If there's none, two people share the screen.
 pub data Round {
@@ -13,14 +13,15 @@ pub data Round {
   deal: Deal,
   first: Baker = :blue,
   moves: List<Move> = [],
-  setup: Setup = :empty,
+  kitchen: Kitchen = :empty,
 }
 
-pub Round is Json
+// Saved games have always called the kitchen "setup".
+pub Round is Json { kitchen as "setup" }
 
 // A special order is read just as it was written.
 pub proof fn the_kitchen_reads_back(round: Round) {
-  claim json.try_decode<Round>(json.encode(round))?.setup == round.setup
+  claim json.try_decode<Round>(json.encode(round))?.kitchen == round.kitchen
 }
 
 // `effects` has what each move did, in order.
@@ -39,8 +40,8 @@ spec fn Round.game_after(self, count: Int) -> Game? {
   decreases count
 
   if count == 0 {
-    if not @deal.fits(@setup) { return none }
-    return Game(@deal.blue, @deal.red, first: @first, setup: @setup)
+    if not @deal.fits(@kitchen) { return none }
+    return Game(@deal.blue, @deal.red, first: @first, kitchen: @kitchen)
   }
 
   (try @game_after(count - 1)).after(@moves[count - 1])
@@ -52,10 +53,10 @@ pub spec fn Round.replays(self) -> Bool { @game_after(@moves.size) is not none }
 pub fn Round.replay(self) -> Replay? {
   claim identical(result?.game, @game_after(@moves.size))
   claim if result is some(replay) { replay.effects.size == @moves.size }
-  claim if result is some(replay) { replay.game.setup == @setup }
+  claim if result is some(replay) { replay.game.kitchen == @kitchen }
 
   // No batch starts a morning spoiled, and lists that fit can always be played.
-  claim if @moves.is_empty() { (result is not none) == @deal.fits(@setup) }
+  claim if @moves.is_empty() { (result is not none) == @deal.fits(@kitchen) }
   claim if @moves.is_empty() and result is some(replay) {
     every batch in replay.game.batches { not batch.is_spoiled(replay.game.free_time) }
   }
@@ -64,9 +65,9 @@ pub fn Round.replay(self) -> Replay? {
   claim if result is some(replay) { are_still_lost(replay.effects, replay.game) }
 
   proof a_refused_move_ends_the_replay(self, 0, @moves.size)
-  if not @deal.fits(@setup) { return none }
+  if not @deal.fits(@kitchen) { return none }
 
-  var game = Game(@deal.blue, @deal.red, first: @first, setup: @setup), effects = List<Effect>()
+  var game = Game(@deal.blue, @deal.red, first: @first, kitchen: @kitchen), effects = List<Effect>()
   for count, move in @moves {
     invariant effects.size == count and are_still_lost(effects, game)
     invariant identical(some(game), @game_after(count))
@@ -147,8 +148,8 @@ pub fn Round.undone(self) -> Round? {
 
 // The same morning from the other side: each baker gets the other's list, and the other goes first.
 pub fn Round.swapped(self) -> Round {
-  claim result.setup == @setup
-  claim result.replays() == @deal.fits(@setup)
+  claim result.kitchen == @kitchen
+  claim result.replays() == @deal.fits(@kitchen)
 
   Round { ..self, deal: @deal.swapped(), first: @first.other(), moves: [] }
 }

@@ -33,17 +33,17 @@ test "through a random round, saving loses nothing and Undo goes back to a perso
   rival: Rival?,
   first: Baker,
   workload: Workload,
-  setup: Setup,
+  kitchen: Kitchen,
   seed: u32,
 ) {
   var rng = random.new(seed)
   lists = deal.deal(
-    if deal.can_deal(workload, setup) { workload } else { :quiet },
+    if deal.can_deal(workload, kitchen) { workload } else { :quiet },
     edit rng,
-    setup: setup,
+    kitchen: kitchen,
   )
-  var round = Round { rival, deal: lists, first, setup }
-  var game = Game(round.deal.blue, round.deal.red, first: first, setup: setup)
+  var round = Round { rival, deal: lists, first, kitchen: kitchen }
+  var game = Game(round.deal.blue, round.deal.red, first: first, kitchen: kitchen)
   var before_person: Round? = none
   while rng.choice(game.moves()) is some(move) {
     seen = copy round

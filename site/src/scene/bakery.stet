@@ -17,7 +17,7 @@ live under_way = @bookings.filter(
   booking => playback.has_begun and booking.time.start <= playback.slot < booking.time.end
 )
 
-live jobs_under_way = session.game.setup.jobs()
+live jobs_under_way = session.game.kitchen.jobs()
   .filter(job => playback.has_begun and job.start <= playback.slot < job.time().end)
 
 pub view Bakery() {

@@ -1,5 +1,5 @@
 // The mixer, the bench and the oven. Each is drawn about its own middle, and stands on the floor.
-import ../rules/shop { Job }
+import ../rules/kitchen { Job }
 import ./staging { work_spot }
 
 pub view Mixer(is_busy: Bool) {

@@ -3,11 +3,11 @@ import random
 import storage
 import ../rules/deal { Workload, can_deal, deal, even_deal }
 import ../rules/game { Move }
+import ../rules/kitchen { Kitchen }
 import ../rules/matches { Match, MatchLength, read_match, salvage_record }
 import ../rules/record { Record }
 import ../rules/rival { Rival }
 import ../rules/round { Round }
-import ../rules/shop { Setup }
 
 const first_round = Round {
   rival: :apprentice,
@@ -56,9 +56,9 @@ pub fn undo() {
 }
 
 // Returns false if it finds a newer match, as `replace_match` does.
-pub fn start(rival: Rival?, workload: Workload, setup: Setup, length: MatchLength) -> Bool {
+pub fn start(rival: Rival?, workload: Workload, kitchen: Kitchen, length: MatchLength) -> Bool {
   var rng = fresh_rng()
-  opening = Round { rival, deal: deal(workload, edit rng, setup: setup), setup }
+  opening = Round { rival, deal: deal(workload, edit rng, kitchen: kitchen), kitchen: kitchen }
   replace_match(@current_match.followed_by(opening, length))
 }
 
@@ -68,11 +68,11 @@ pub fn swap_lists() {
 
 pub fn next_morning() {
   var rng = fresh_rng()
-  (workload, setup) = (@round.deal.workload(), @round.setup.next())
+  (workload, kitchen) = (@round.deal.workload(), @round.kitchen.next())
 
   // Only lists that were saved by hand can fit a kitchen that has no deal of their length.
-  fresh = if can_deal(workload, setup) {
-    deal(workload, edit rng, setup: setup)
+  fresh = if can_deal(workload, kitchen) {
+    deal(workload, edit rng, kitchen: kitchen)
   } else {
     @round.deal
   }

@@ -1,8 +1,8 @@
 // The rows for the mixer, the bench and the oven, where the bookings are made.
-import ../rules/game { Move }
 import ../rules/equipment { Station }
+import ../rules/game { Move }
+import ../rules/kitchen { Job }
 import ../rules/outlook { Booking }
-import ../rules/shop { Job }
 import ../rules/slots { Slot, Stretch, clock_time }
 import ../state/aim
 import ../state/playback
@@ -18,7 +18,7 @@ pub view Equipment() {
   <section class="equipment" aria-label="The shared equipment">
     <Hours/>
     for station in Station.all {
-      jobs = session.game.setup.jobs().filter(job => job.station == station)
+      jobs = session.game.kitchen.jobs().filter(job => job.station == station)
       <div class="timeline-row station-{station.name}" role="group" aria-label={station.label}>
         <h2><span class="station-icon"><StationIcon station={station}/></span>{station.label}</h2>
         for job in jobs key job.start {

@@ -10,14 +10,14 @@ fn marks(tab: BrowserTab) -> Text {
 }
 
 test "the café's jobs can't be undone, and take starts from the sourdough" {
-  tab = open_after([], setup: :cafe_order)
+  tab = open_after([], kitchen: :cafe_order)
   expect tab.is_disabled("Undo")
   expect marks(tab) == "+×...+++++×××××××××××××."
 }
 
 test "a job puts a batch at risk, and a baker's booking gets the blame" {
   opening: List<Text> = ["sourdough 3:00", "rye 3:20", "pita 3:50"]
-  tab = open_after(opening, setup: :cafe_order)
+  tab = open_after(opening, kitchen: :cafe_order)
   expect tab.texts(css("#recipe-sourdough .standing")) == ["At risk"]
   for button in ["Rye", "Start at 4:00"] { tab.click(button) }
   expect tab.texts(css("#recipe-sourdough .standing")) == ["Spoiled"]
@@ -27,20 +27,20 @@ test "a job puts a batch at risk, and a baker's booking gets the blame" {
 }
 
 test "a pita can't be mixed too long before a cold oven is ready" {
-  tab = open_after([], setup: :cold_oven)
+  tab = open_after([], kitchen: :cold_oven)
   tab.click("Pita")
   expect marks(tab).starts_with("×+")
 }
 
 test "the wedding cake makes two batches clash that otherwise don't" {
   opening: List<Text> = ["sourdough 4:10", "rye 3:40"]
-  expect open_after(opening, setup: :wedding_cake).texts(css(".baker-blue .clash p"))
+  expect open_after(opening, kitchen: :wedding_cake).texts(css(".baker-blue .clash p"))
     == ["Clashes with brioche", "Clashes with sourdough"]
   expect open_after(opening).count(css(".clash p")) == 0
 }
 
 test "Swap lists keeps the kitchen's jobs, and no other bookings" {
-  tab = open_after(["sourdough 4:10", "rye 3:40"], setup: :wedding_cake)
+  tab = open_after(["sourdough 4:10", "rye 3:40"], kitchen: :wedding_cake)
   pages.book_the_rest(tab)
   pages.run_morning(tab)
   tab.click("Swap lists")
@@ -63,15 +63,15 @@ test "the chosen kitchen's jobs are named on their equipment, and outlast a relo
 }
 
 test "a special order takes starts from the sourdough" {
-  expect marks(open_after([], setup: special_order(:mixer, "4:00", 30)))
+  expect marks(open_after([], kitchen: special_order(:mixer, "4:00", 30)))
     == "+++++....+×××××××××××××."
-  expect marks(open_after([], setup: special_order(:oven, "6:30", 30)))
+  expect marks(open_after([], kitchen: special_order(:oven, "6:30", 30)))
     == "+++++++××××××××××××××××."
 }
 
 test "a special order puts a batch at risk, gets no blame and outlasts Undo" {
   opening: List<Text> = ["sourdough 3:00", "rye 3:20", "pita 3:50"]
-  tab = open_after(opening, setup: special_order(:bench, "4:30", 20))
+  tab = open_after(opening, kitchen: special_order(:bench, "4:30", 20))
   expect tab.texts(css("#recipe-sourdough .standing")) == ["At risk"]
   pages.book(tab, ["rye 4:10"])
   expect tab.texts(css("#recipe-sourdough .standing")) == ["Spoiled"]
@@ -86,7 +86,7 @@ test "a special order puts a batch at risk, gets no blame and outlasts Undo" {
 test "a job's name is on the job if there's room, and otherwise beside its equipment" {
   set_time_limit(120s)
   (minutes, width) = (each(10, 20), each(390, 800, 1280))
-  tab = open_after([], setup: special_order(:bench, "6:40", minutes))
+  tab = open_after([], kitchen: special_order(:bench, "6:40", minutes))
   tab.resize(width, 800)
   place = if minutes == 10 or width == 390 { ".job-key" } else { ".job span" }
   expect tab.texts(css(".station-bench {place}")) == ["Special order"]

@@ -2,9 +2,9 @@
 import widgets/dialog
 import ../rules/deal { Workload, can_deal }
 import ../rules/equipment { Station }
+import ../rules/kitchen { Kitchen, Order, OrderLength, longest_order, standard_kitchens }
 import ../rules/matches { MatchLength }
 import ../rules/rival { Rival }
-import ../rules/shop { Order, OrderLength, Setup, longest_order, standard_setups }
 import ../rules/slots { Slot, clock_time, slot_count, slot_minutes }
 import ../scene/figure { Figure }
 import ../state/session
@@ -18,7 +18,7 @@ table reputation(rival: Rival) -> Str {
 
 const default_order = Order { station: :oven, start: 12, length: 3 }
 
-live opening_order = if session.round.setup is :special_order(order) {
+live opening_order = if session.round.kitchen is :special_order(order) {
   order
 } else {
   default_order
@@ -29,7 +29,7 @@ pub view NewMorning(on.close) {
   var workload = session.round.deal.workload()
 
   // It's none while Special order is chosen.
-  var standard: Setup? = Setup.empty
+  var standard: Kitchen? = Kitchen.empty
   var order_station = @opening_order.station
   var order_start: Slot = @opening_order.start
   var order_length: OrderLength = @opening_order.length
@@ -39,15 +39,15 @@ pub view NewMorning(on.close) {
     session.current_match.length != :single and session.current_match.final_scores() is none
 
   // It's none if the special order would run past 7:00.
-  live setup: Setup? = if @standard is none {
-    Order.checked(@order_station, @order_start, @order_length).map(it => Setup.special_order(it))
+  live kitchen: Kitchen? = if @standard is none {
+    Order.checked(@order_station, @order_start, @order_length).map(it => Kitchen.special_order(it))
   } else {
     @standard
   }
 
   fn start() {
     // The focus brings the reason into sight, since it's just under that field.
-    chosen = @setup else return Window.focus("order-length")
+    chosen = @kitchen else return Window.focus("order-length")
     if not can_deal(@workload, chosen) { return Window.focus("order-length") }
 
     if session.start(@rival, @workload, chosen, @length) { on.close() } else { @was_behind = true }
@@ -82,15 +82,15 @@ pub view NewMorning(on.close) {
       <fieldset>
         <legend>"What has the shop booked?"</legend>
         <div class="choices">
-          for setup in standard_setups key setup.label() {
+          for kitchen in standard_kitchens key kitchen.label() {
             <Choice
               group="kitchen"
-              label={setup.label()}
-              is_chosen={@standard == setup}
-              on.choose={@standard = setup}
+              label={kitchen.label()}
+              is_chosen={@standard == kitchen}
+              on.choose={@standard = kitchen}
             >
-              if setup.jobs().is_empty() { <small>"No jobs"</small> }
-              for i, job in setup.jobs() key i {
+              if kitchen.jobs().is_empty() { <small>"No jobs"</small> }
+              for i, job in kitchen.jobs() key i {
                 <small>"{job.station.label} {job.time().clock_times()}"</small>
               }
             </Choice>
@@ -110,7 +110,7 @@ pub view NewMorning(on.close) {
             start={edit @order_start}
             length={edit @order_length}
           />
-          <OrderNote setup={@setup} workload={@workload}/>
+          <OrderNote kitchen={@kitchen} workload={@workload}/>
         }
       </fieldset>
       <fieldset>
@@ -167,9 +167,9 @@ view OrderFields(edit station: Station, edit start: Slot, edit length: OrderLeng
 }
 
 // Why the order can't be dealt, or else which recipes it leaves out.
-view OrderNote(setup: Setup?, workload: Workload) {
+view OrderNote(kitchen: Kitchen?, workload: Workload) {
   <div class="order-note" aria-live="polite">
-    if setup is some(chosen) {
+    if kitchen is some(chosen) {
       if words.left_out(chosen) is some(note) { <small>{note}</small> }
       if not can_deal(workload, chosen) {
         <small class="danger" role="alert">{words.no_deal(workload)}</small>

@@ -1,6 +1,6 @@
 import test_tabs { BrowserTab, css, open_tab, wait }
-import ../pages { choose_order, game_a, game_b, open_match, open_standoff, run_morning }
 import ../layout { is_in_dialog }
+import ../pages { choose_order, game_a, game_b, open_match, open_standoff, run_morning }
 import ../rules/rival { Rival }
 
 with test_tabs

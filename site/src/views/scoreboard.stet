@@ -12,7 +12,7 @@ pub view Scoreboard() {
 
   <section id="scoreboard" class="scoreboard" aria-label="Scoreboard">
     <h2>"Morning {current.earlier.size + 1} of {current.length.mornings}"</h2>
-    <p class="kitchen"><span class="wide-only">"Kitchen: "</span>{session.round.setup.label()}</p>
+    <p class="kitchen"><span class="wide-only">"Kitchen: "</span>{session.round.kitchen.label()}</p>
     <ol>
       for index, score in @scores key index {
         <li>

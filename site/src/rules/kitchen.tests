@@ -2,8 +2,8 @@ import ./game { Game }
 import ./helpers { every_special_order, special_order }
 import ./model
 
-fn times_of(setup: Setup) -> Text {
-  setup.jobs().map(job => "{job.station.name} {job.time().clock_times()}").join(", ")
+fn times_of(kitchen: Kitchen) -> Text {
+  kitchen.jobs().map(job => "{job.station.name} {job.time().clock_times()}").join(", ")
 }
 
 // Saved rounds replay by these times, and `stet check` can't see that. Changing a row can cost
@@ -16,7 +16,7 @@ test times_of {
 }
 
 test "every recipe fits in every standard kitchen" {
-  expect not Batch(:blue, each(Bread.all).recipe()).is_spoiled(each(standard_setups).free_time())
+  expect not Batch(:blue, each(Bread.all).recipe()).is_spoiled(each(standard_kitchens).free_time())
 }
 
 expect times_of(special_order(:bench, "6:30", 30)) == "bench 6:30–7:00"
@@ -24,11 +24,11 @@ expect times_of(special_order(:bench, "6:30", 30)) == "bench 6:30–7:00"
 test "the recipes that fit around each special order match a search of all the plans" {
   set_time_limit(120s)
   orders = every_special_order()
-  for setup in orders {
-    game = Game([], [], setup: setup)
-    expect setup.breads()
+  for kitchen in orders {
+    game = Game([], [], kitchen: kitchen)
+    expect kitchen.breads()
       == Bread.all.filter(bread => not model.plans_of(game, Batch(:red, bread.recipe())).is_empty())
   }
 
-  expect orders.size == 666 and orders.count(setup => setup.breads() != Bread.all) == 37
+  expect orders.size == 666 and orders.count(kitchen => kitchen.breads() != Bread.all) == 37
 }

@@ -23,11 +23,11 @@ pub fn Order.checked(station: Station, start: Slot, length: OrderLength) -> Orde
   Order { station, start, length }
 }
 
-pub type Setup = empty | cafe_order | cold_oven | wedding_cake | special_order(Order)
+pub type Kitchen = empty | cafe_order | cold_oven | wedding_cake | special_order(Order)
 
-pub const standard_setups: List<Setup> = [:empty, :cafe_order, :cold_oven, :wedding_cake]
+pub const standard_kitchens: List<Kitchen> = [:empty, :cafe_order, :cold_oven, :wedding_cake]
 
-pub table Setup.label(self) -> Str {
+pub table Kitchen.label(self) -> Str {
   :empty            => "Empty"
   :cafe_order       => "Café order"
   :cold_oven        => "Cold oven"
@@ -36,7 +36,7 @@ pub table Setup.label(self) -> Str {
 }
 
 // The kitchen for a match's next pair of mornings.
-pub table Setup.next(self) -> Setup {
+pub table Kitchen.next(self) -> Kitchen {
   :empty                => :cafe_order
   :cafe_order           => :cold_oven
   :cold_oven            => :wedding_cake
@@ -53,7 +53,7 @@ fn job(name: Str, station: Station, start: Slot, length: Span) -> Job {
   Job { name, station, start, length }
 }
 
-pub fn Setup.jobs(self) -> List<Job> {
+pub fn Kitchen.jobs(self) -> List<Job> {
   // A special order is its kitchen's only job, on the equipment and at the times that were chosen.
   claim if self is :special_order(order) {
     result.size == 1
@@ -77,14 +77,14 @@ pub fn Setup.jobs(self) -> List<Job> {
 }
 
 // One of the shop's jobs has this equipment during this slot.
-pub spec fn Setup.takes(self, station: Station, slot: Int) -> Bool {
+pub spec fn Kitchen.takes(self, station: Station, slot: Int) -> Bool {
   any job in @jobs() {
     job.station == station and job.start <= slot < job.start + job.length
   }
 }
 
 // The equipment's free time before either baker has booked anything.
-pub fn Setup.free_time(self) -> FreeTime {
+pub fn Kitchen.free_time(self) -> FreeTime {
   claim every station: Station {
     every slot: Slot { result.free(station).has(slot) == not @takes(station, slot) }
   }
@@ -96,12 +96,12 @@ pub fn Setup.free_time(self) -> FreeTime {
 }
 
 // A long special order can leave a recipe no room, even before anything is booked.
-pub fn Setup.has_room_for(self, bread: Bread) -> Bool {
+pub fn Kitchen.has_room_for(self, bread: Bread) -> Bool {
   not Batch(:blue, bread.recipe()).is_spoiled(@free_time())
 }
 
 // The recipes that may be dealt in this kitchen.
-pub fn Setup.breads(self) -> List<Bread> {
+pub fn Kitchen.breads(self) -> List<Bread> {
   claim every bread: Bread { result.has(bread) == @has_room_for(bread) }
 
   Bread.all.filter(bread => @has_room_for(bread))
