@@ -40,7 +40,7 @@ test "a booking is drawn on its equipment, and narrows its recipe's windows" {
 }
 
 test "the longest recipes fit a small phone" {
-  tab = pages.open_round([:croissant, :soda, :pita], [:ciabatta, :sourdough], [])
+  tab = pages.open_morning([:croissant, :soda, :pita], [:ciabatta, :sourdough], [])
   tab.resize(360, 740)
   expect not tab.overflows_horizontally(css("html"))
   expect not tab.overflows_horizontally(css("#recipe-croissant"))

@@ -64,7 +64,7 @@ test "however a start was reached, a key books just what's shown" {
 }
 
 test "a pointer that's resting on a × doesn't take the place of a hint" {
-  tab = pages.open_round([:pita, :sourdough], [:rye, :soda], [])
+  tab = pages.open_morning([:pita, :sourdough], [:rye, :soda], [])
   tab.click(each("Pita", "Sourdough"))
   tab.point_at("Start at 6:20, spoiling the batch", 10.0, 10.0)
   tab.press("h")
@@ -91,7 +91,7 @@ test "the keys do the same wherever the pointer is resting" {
 }
 
 fn open_market_day() -> BrowserTab {
-  pages.open_round(
+  pages.open_morning(
     [:croissant, :challah, :ciabatta, :soda, :pretzel],
     [:sourdough, :rye, :baguette, :bagel, :focaccia],
     [],

@@ -6,21 +6,21 @@ import ./rules/deal { even_deal }
 import ./rules/game { Move }
 import ./rules/kitchen { Kitchen }
 import ./rules/matches { Match, MatchLength }
+import ./rules/morning { Morning }
 import ./rules/recipes { Bread }
 import ./rules/rival { Rival }
-import ./rules/round { Round }
 import ./rules/slots { Slot, Slots, clock_time }
 
 // Each move is a batch and a start.
-pub fn round_of(
+pub fn morning_of(
   blue: [Bread],
   red: [Bread],
   moves: [(Size, Slot)],
   rival: Rival? = none,
   first: Baker = :blue,
   kitchen: Kitchen = :empty,
-) -> Round {
-  Round {
+) -> Morning {
+  Morning {
     rival,
     deal: even_deal(blue, red) else panic("the page only loads an even deal"),
     first,
@@ -29,8 +29,8 @@ pub fn round_of(
   }
 }
 
-// Opens the page on a round that's saved by itself, as it was before there were matches.
-pub fn open_round(
+// Opens the page on a morning that's saved by itself, as it was before there were matches.
+pub fn open_morning(
   blue: [Bread],
   red: [Bread],
   moves: [(Size, Slot)],
@@ -41,7 +41,7 @@ pub fn open_round(
   tab.store(
     :local,
     "round",
-    json.encode(round_of(blue, red, moves, rival: rival, kitchen: kitchen)),
+    json.encode(morning_of(blue, red, moves, rival: rival, kitchen: kitchen)),
   )
   tab.reload()
   tab
@@ -50,7 +50,7 @@ pub fn open_round(
 // It's blue's turn. The rye has to go into the oven from 4:10 to 4:30, for forty minutes, and the
 // pita can go in from 4:20 to 4:50. Neither the sourdough nor the soda bread has been started.
 pub fn open_standoff(rival: Rival? = none) -> BrowserTab {
-  open_round([:pita, :sourdough], [:rye, :soda], [(0, 1), (2, 0), (0, 6), (2, 4)], rival: rival)
+  open_morning([:pita, :sourdough], [:rye, :soda], [(0, 1), (2, 0), (0, 6), (2, 4)], rival: rival)
 }
 
 pub fn prompt(tab: BrowserTab) -> List<Text> { tab.texts(css(".prompt strong, .prompt p")) }
@@ -64,7 +64,7 @@ pub fn label_of(tab: BrowserTab, selector: Str) -> Text? {
 // and red's soda bread is there from 5:00 to 5:30. Blue gave up the sourdough.
 pub fn open_finished(rival: Rival? = none) -> BrowserTab {
   moves: List<(Size, Slot)> = [(0, 1), (2, 0), (0, 6), (2, 4), (0, 9), (3, 8), (1, 22), (3, 12)]
-  open_round([:pita, :sourdough], [:rye, :soda], moves, rival: rival)
+  open_morning([:pita, :sourdough], [:rye, :soda], moves, rival: rival)
 }
 
 // A booking such as "rye 4:10" is of that bread's next step.
@@ -76,10 +76,10 @@ fn move_for(booking: Str, breads: [Bread]) -> (Size, Slot) {
   (batch, start)
 }
 
-// Two people have the first round's lists.
+// Two people have the first morning's lists.
 pub fn open_after(bookings: [Text], kitchen: Kitchen = :empty) -> BrowserTab {
   breads: List<Bread> = [:sourdough, :brioche, :pita, :croissant, :rye, :pretzel]
-  open_round(breads[..3], breads[3..], bookings.map(it => move_for(it, breads)), kitchen: kitchen)
+  open_morning(breads[..3], breads[3..], bookings.map(it => move_for(it, breads)), kitchen: kitchen)
 }
 
 // The baker who opens makes 8 loaves of sourdough, and the other makes 7 croissants.
@@ -105,12 +105,12 @@ pub fn open_saved(text: Str) -> BrowserTab {
   tab
 }
 
-// A match with the first round's lists, after these bookings. They're made for any rival too, and
+// A match with the first morning's lists, after these bookings. They're made for any rival too, and
 // each morning but the last is left. A pair always begins with the same lists.
 pub fn match_after(length: MatchLength, mornings: [List<Text>], rival: Rival? = none) -> Match {
   lists = even_deal([:sourdough, :brioche, :pita], [:croissant, :rye, :pretzel])
     else panic("both make 16 loaves")
-  opening = Round { rival, deal: lists }
+  opening = Morning { rival, deal: lists }
   var current = Match.single(opening).followed_by(opening, length)
   for index, bookings in mornings {
     if index > 0 {
@@ -132,7 +132,7 @@ pub fn open_match(length: MatchLength, mornings: [List<Text>], rival: Rival? = n
 }
 
 // Opens the page on a match whose earlier mornings are given as Blue's and Red's loaves.
-pub fn open_match_at(length: MatchLength, earlier: [(Size, Size)], today: Round) -> BrowserTab {
+pub fn open_match_at(length: MatchLength, earlier: [(Size, Size)], today: Morning) -> BrowserTab {
   open_saved(json.encode(matches.match_at(length, earlier, today)))
 }
 

@@ -35,7 +35,7 @@ test "a game from before kitchens and matches loads as it was, and fits a phone"
 
 // Baking the soda bread at 5:30 has the longest preview from 10,000 random mornings of this size.
 fn open_last_morning() -> BrowserTab {
-  today = pages.round_of(
+  today = pages.morning_of(
     [:rye, :brioche, :soda],
     [:croissant, :baguette, :bagel],
     [(3, 4), (2, 11), (4, 6)],

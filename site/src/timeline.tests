@@ -101,7 +101,7 @@ test "through a whole game, the bars and the buttons match a search of all the p
   var rng = random.new(seed)
   lists = deal(:quiet, edit rng, kitchen: kitchen)
   var game = Game(lists.blue, lists.red, kitchen: kitchen)
-  tab = pages.open_round(lists.blue, lists.red, [], kitchen: kitchen)
+  tab = pages.open_morning(lists.blue, lists.red, [], kitchen: kitchen)
   while rng.choice(game.moves()) is some(move) {
     step = game.batches[move.batch].next_step() else panic("it has a move")
     tab.click(game.batches[move.batch].recipe.bread.label)

@@ -1,19 +1,20 @@
-// The sentences that the page says about a round.
+// The sentences that the page puts together: the prompt, the rows' warnings, the cards' advice, the
+// verdicts, the record and New morning's notes. What the rivals say is in banter.stet.
 import ./rules/batch { Baker, Batch }
 import ./rules/clashes { Pair }
 import ./rules/deal { Workload }
 import ./rules/game { Game }
 import ./rules/kitchen { Kitchen }
 import ./rules/matches { total }
+import ./rules/morning { Morning, Score }
 import ./rules/outlook { Booking, Effect, Status }
 import ./rules/recipes { Bread, Recipe }
 import ./rules/record { Outcome, Record }
 import ./rules/rival { Rival }
-import ./rules/round { Round, Score }
 import ./rules/slots { slot_minutes }
 
-pub fn name(round: Round, baker: Baker) -> Str {
-  match (round.rival, baker) {
+pub fn name(morning: Morning, baker: Baker) -> Str {
+  match (morning.rival, baker) {
     (none, :blue) => "Blue"
     (none, :red) => "Red"
     (some(_), :blue) => "You"
@@ -21,15 +22,15 @@ pub fn name(round: Round, baker: Baker) -> Str {
   }
 }
 
-fn is_you(round: Round, baker: Baker) -> Bool { baker == :blue and round.rival is not none }
+fn is_you(morning: Morning, baker: Baker) -> Bool { baker == :blue and morning.rival is not none }
 
-pub fn whose(round: Round, baker: Baker) -> Text {
-  if is_you(round, baker) { "your" } else { "{name(round, baker)}’s" }
+pub fn whose(morning: Morning, baker: Baker) -> Text {
+  if is_you(morning, baker) { "your" } else { "{name(morning, baker)}’s" }
 }
 
 // The same, at the start of a sentence.
-fn opening_whose(round: Round, baker: Baker) -> Text {
-  if is_you(round, baker) { "Your" } else { whose(round, baker) }
+fn opening_whose(morning: Morning, baker: Baker) -> Text {
+  if is_you(morning, baker) { "Your" } else { whose(morning, baker) }
 }
 
 pub fn bread_of(batch: Batch) -> Text { batch.recipe.bread.label.lower_ascii() }
@@ -40,23 +41,23 @@ fn listed(items: [Text]) -> Text {
 }
 
 // Names batches as in "your pita and Pip's rye and pretzel".
-fn batch_names(round: Round, game: Game, positions: [Size]) -> Text {
+fn batch_names(morning: Morning, game: Game, positions: [Size]) -> Text {
   batches = positions.map(position => game.batches[position])
   listed(Baker.all.filter_map(baker => {
     breads = batches.filter(batch => batch.baker == baker).map(bread_of)
     if breads.is_empty() { return none }
-    "{whose(round, baker)} {listed(breads)}"
+    "{whose(morning, baker)} {listed(breads)}"
   }))
 }
 
-fn losses(round: Round, game: Game, spoiled: [Size]) -> Text {
+fn losses(morning: Morning, game: Game, spoiled: [Size]) -> Text {
   loaves = spoiled.sum(position => Int(game.batches[position].recipe.loaves))
-  "{batch_names(round, game, spoiled)} ({loaves} loaves)"
+  "{batch_names(morning, game, spoiled)} ({loaves} loaves)"
 }
 
-pub fn instruction(round: Round, batch: Batch) -> Text {
+pub fn instruction(morning: Morning, batch: Batch) -> Text {
   step = batch.next_step() else panic("the batch in hand has a step to book")
-  owner = opening_whose(round, batch.baker)
+  owner = opening_whose(morning, batch.baker)
   minutes = step.length * slot_minutes
   "{owner} turn. The {bread_of(batch)} needs the {step.task.station.name} for {minutes} minutes."
 }
@@ -82,43 +83,43 @@ pub fn proposal(booking: Booking) -> Text {
 }
 
 // Names this baker's pairs, as in "Your rye and pita couldn't both be baked, nor rye and bagel."
-fn clash_forecast(round: Round, game: Game, baker: Baker, pairs: [Pair]) -> Text? {
+fn clash_forecast(morning: Morning, game: Game, baker: Baker, pairs: [Pair]) -> Text? {
   names = pairs
     .filter(pair => game.batches[pair.first].baker == baker)
     .map(pair => "{bread_of(game.batches[pair.first])} and {bread_of(game.batches[pair.second])}")
   first = try names.first()
   rest = names[1..].map(pair => ", nor {pair}").join("")
-  "{opening_whose(round, baker)} {first} couldn’t both be baked{rest}."
+  "{opening_whose(morning, baker)} {first} couldn’t both be baked{rest}."
 }
 
 // What a move would do, where `next` is the game after it.
-pub fn forecast(round: Round, game: Game, next: Game, effect: Effect) -> Text {
+pub fn forecast(morning: Morning, game: Game, next: Game, effect: Effect) -> Text {
   baker = effect.booking.baker
   at_risk = outlook.at_risk(next, baker)
   harm = if not effect.spoiled.is_empty() {
-    "That spoils {losses(round, next, effect.spoiled)}."
+    "That spoils {losses(morning, next, effect.spoiled)}."
   } else if not effect.squeezed.is_empty() {
-    "That squeezes {batch_names(round, next, effect.squeezed)}."
+    "That squeezes {batch_names(morning, next, effect.squeezed)}."
   } else {
-    "That isn’t in {whose(round, baker.other())} way."
+    "That isn’t in {whose(morning, baker.other())} way."
   }
 
   var sentences: List<Text> = [harm]
   if not at_risk.is_empty() {
-    sentences.push("It leaves {batch_names(round, next, at_risk)} at risk.")
+    sentences.push("It leaves {batch_names(morning, next, at_risk)} at risk.")
   }
 
   pairs = clashes.new_clashes(game, next)
-  sentences.append(Baker.all.filter_map(owner => clash_forecast(round, next, owner, pairs)))
+  sentences.append(Baker.all.filter_map(owner => clash_forecast(morning, next, owner, pairs)))
   sentences.join(" ")
 }
 
-pub fn report(round: Round, game: Game, effect: Effect) -> Text {
+pub fn report(morning: Morning, game: Game, effect: Effect) -> Text {
   booking = effect.booking
   place = "the {booking.task.station.name} {booking.time.clock_times()}"
-  booked = "{name(round, booking.baker)} booked {place} for {booking.bread.label.lower_ascii()}"
+  booked = "{name(morning, booking.baker)} booked {place} for {booking.bread.label.lower_ascii()}"
   if effect.spoiled.is_empty() { return "{booked}." }
-  "{booked}, which spoiled {losses(round, game, effect.spoiled)}."
+  "{booked}, which spoiled {losses(morning, game, effect.spoiled)}."
 }
 
 pub fn advice(game: Game, baker: Baker) -> Text {
@@ -156,21 +157,21 @@ pub fn clash_warning(game: Game, position: Size) -> Text? {
 }
 
 // Which booking spoiled this batch. It's none if the batch isn't spoiled.
-pub fn epitaph(round: Round, effects: [Effect], position: Size) -> Text? {
+pub fn epitaph(morning: Morning, effects: [Effect], position: Size) -> Text? {
   booking = (try effects.first_where(effect => effect.spoiled.has(position))).booking
   if booking.batch == position { return "Given up" }
 
-  culprit = "{whose(round, booking.baker)} {booking.bread.label.lower_ascii()}"
+  culprit = "{whose(morning, booking.baker)} {booking.bread.label.lower_ascii()}"
   "Shut out by {culprit} ({booking.task.station.name}, {booking.time.clock_times()})"
 }
 
-pub fn verdict(round: Round, game: Game) -> Text {
+pub fn verdict(morning: Morning, game: Game) -> Text {
   // The baker with more loaves is named as the winner, and equal counts are a tie.
   claim every baker: Baker {
     (own, others) = (game.loaves(baker), game.loaves(baker.other()))
     if own > others {
-      verb = if is_you(round, baker) { "win" } else { "wins" }
-      result == "{name(round, baker)} {verb}, {own} loaves to {others}."
+      verb = if is_you(morning, baker) { "win" } else { "wins" }
+      result == "{name(morning, baker)} {verb}, {own} loaves to {others}."
     } else if own == others {
       result == "It’s a tie, at {own} loaves each."
     }
@@ -180,17 +181,17 @@ pub fn verdict(round: Round, game: Game) -> Text {
   if blue == red { return "It’s a tie, at {blue} loaves each." }
 
   winner: Baker = if blue > red { :blue } else { :red }
-  wins = if is_you(round, winner) { "win" } else { "wins" }
-  "{name(round, winner)} {wins}, {max(blue, red)} loaves to {min(blue, red)}."
+  wins = if is_you(morning, winner) { "win" } else { "wins" }
+  "{name(morning, winner)} {wins}, {max(blue, red)} loaves to {min(blue, red)}."
 }
 
-pub fn match_verdict(round: Round, scores: [Score]) -> Text {
+pub fn match_verdict(morning: Morning, scores: [Score]) -> Text {
   // The baker with more loaves in all is named as the winner, whoever won more mornings.
   claim every baker: Baker {
     (own, others) = (total(scores, baker), total(scores, baker.other()))
     if own > others {
-      verb = if is_you(round, baker) { "win" } else { "wins" }
-      result == "{name(round, baker)} {verb} the match, {own} loaves to {others}."
+      verb = if is_you(morning, baker) { "win" } else { "wins" }
+      result == "{name(morning, baker)} {verb} the match, {own} loaves to {others}."
     } else if own == others {
       result == "The match is tied, at {own} loaves each."
     }
@@ -200,8 +201,8 @@ pub fn match_verdict(round: Round, scores: [Score]) -> Text {
   if blue == red { return "The match is tied, at {blue} loaves each." }
 
   winner: Baker = if blue > red { :blue } else { :red }
-  wins = if is_you(round, winner) { "win" } else { "wins" }
-  "{name(round, winner)} {wins} the match, {max(blue, red)} loaves to {min(blue, red)}."
+  wins = if is_you(morning, winner) { "win" } else { "wins" }
+  "{name(morning, winner)} {wins} the match, {max(blue, red)} loaves to {min(blue, red)}."
 }
 
 pub fn record_against(record: Record, rival: Rival) -> Text {

@@ -16,10 +16,10 @@ test "each baker's clashes have a sentence of their own" {
   lists = deal.even_deal([:sourdough, :brioche, :pita], [:croissant, :rye, :pretzel])
     else panic("it's even")
   game = Game(lists.blue, lists.red)
-  round = Round { rival: :apprentice, deal: lists }
+  morning = Morning { rival: :apprentice, deal: lists }
   pairs = [Pair { first: 0, second: 1 }, Pair { first: 3, second: 5 }]
-  expect clash_forecast(round, game, :blue, pairs)
+  expect clash_forecast(morning, game, :blue, pairs)
     == "Your sourdough and brioche couldn’t both be baked."
-  expect clash_forecast(round, game, :red, pairs)
+  expect clash_forecast(morning, game, :red, pairs)
     == "Pip’s croissant and pretzel couldn’t both be baked."
 }

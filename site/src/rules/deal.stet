@@ -6,13 +6,15 @@ import ./recipes { Bread }
 
 pub const most_recipes = 5
 
+// New morning's "How long are the lists?"
 pub table Workload | label: Str     | recipes_each: Size {
   quiet            | "Quiet Monday" | 3
   busy             | "Busy Friday"  | 4
   market           | "Market day"   | most_recipes
 }
 
-// These rules are also tested when a saved round is read, which is set aside if it breaks one.
+// The two lists of a single morning, or of a pair of mornings in a match. These rules are also
+// tested when a saved match is read, which is set aside if its deal breaks one.
 pub type Deal { pub readonly blue: List<Bread>, pub readonly red: List<Bread> }
   where 1 <= blue.size <= most_recipes and 1 <= red.size <= most_recipes
   // No recipe is dealt twice, whether to one baker or to both.

@@ -6,7 +6,7 @@ fn times_of(kitchen: Kitchen) -> Text {
   kitchen.jobs().map(job => "{job.station.name} {job.time().clock_times()}").join(", ")
 }
 
-// Saved rounds replay by these times, and `stet check` can't see that. Changing a row can cost
+// Saved mornings replay by these times, and `stet check` can't see that. Changing a row can cost
 // people their game, so add a new kitchen instead.
 test times_of {
   :empty        => ""

@@ -1,4 +1,4 @@
-// A match is all that's saved: today's round, the loaves of the mornings that have been left, and
+// A match is all that's saved: this morning, the loaves of the mornings that have been left, and
 // the record of the matches before it.
 import json { Json }
 import ./batch { Baker }
@@ -7,7 +7,7 @@ import ./game { Move }
 import ./kitchen { standard_kitchens }
 import ./record { Outcome, Record }
 import ./rival { Rival }
-import ./round { Round, Score }
+import ./morning as morning { Morning, Score }
 
 // A single morning is kept as a match of one.
 pub table MatchLength | label: Str    | mornings: Size {
@@ -19,7 +19,7 @@ pub table MatchLength | label: Str    | mornings: Size {
 
 // These rules are also tested when a saved match is read, which is set aside if it breaks one.
 pub type Match {
-  pub readonly today: Round,
+  pub readonly today: Morning,
   pub readonly length: MatchLength,
   pub readonly earlier: List<Score>,
   // This match only joins it on being replaced, in that same save, so it can't be counted twice.
@@ -29,14 +29,14 @@ pub type Match {
   // Blue opens the first morning of each pair, and Red opens the second.
   claim @length == :single or (@today.first == :blue) == (@earlier.size % 2 == 0)
 
-// Before there were matches, a round was saved by itself.
+// Before there were matches, a morning was saved by itself.
 pub Match is Json {
   is_saved = true
   version = 2
-  fn upgrade(take old: Round) -> Match { Match.single(old) }
+  fn upgrade(take old: Morning) -> Match { Match.single(old) }
 }
 
-pub fn Match.single(take today: Round, take past: Record = Record()) -> Match {
+pub fn Match.single(take today: Morning, take past: Record = Record()) -> Match {
   Match { today, length: :single, earlier: [], past }
 }
 
@@ -69,7 +69,7 @@ pub fn Match.play(edit self, move: Move, seen: Match) {
   spec is_taken =
     old (self == seen and @today.replay() is some(replay) and replay.game.is_legal(move))
   claim @today.moves == if is_taken { old @today.moves + [move] } else { old @today.moves }
-  claim identical(self, Match { ..old self, today: Round { ..old @today, moves: @today.moves } })
+  claim identical(self, Match { ..old self, today: Morning { ..old @today, moves: @today.moves } })
   claim if old @today.replays() { @today.replays() }
 
   if self == seen { @today.play(move) }
@@ -144,14 +144,14 @@ pub fn Match.next_morning(self, fresh: Deal) -> Match? {
   today = if @today.first == :blue {
     @today.swapped()
   } else {
-    Round { rival: @today.rival, deal: fresh, kitchen: @today.kitchen.next() }
+    Morning { rival: @today.rival, deal: fresh, kitchen: @today.kitchen.next() }
   }
 
   Match { ..self, today, earlier: @earlier + [score] }
 }
 
 // The new game that takes this one's place.
-pub fn Match.followed_by(self, take opening: Round, length: MatchLength) -> Match {
+pub fn Match.followed_by(self, take opening: Morning, length: MatchLength) -> Match {
   proved require opening.first == :blue and opening.moves.is_empty()
   claim result.today == opening and result.length == length and result.earlier.is_empty()
 

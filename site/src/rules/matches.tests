@@ -2,21 +2,21 @@ import random { Rng }
 import ./deal { Workload }
 import ./kitchen { Kitchen }
 
-fn begin(opening: Round, length: MatchLength) -> Match {
+fn begin(opening: Morning, length: MatchLength) -> Match {
   Match.single(opening).followed_by(opening, length)
 }
 
 // A match in any position, without playing the earlier mornings. Page tests use it too.
-pub fn match_at(length: MatchLength, earlier: [(Size, Size)], today: Round) -> Match {
+pub fn match_at(length: MatchLength, earlier: [(Size, Size)], today: Morning) -> Match {
   Match { today, length, earlier: earlier.map(((blue, red)) => Score { blue, red }) }
 }
 
-fn short_round() -> Round {
-  Round { rival: none, deal: deal.even_deal([:brioche], [:rye]) else panic("both make 6 loaves") }
+fn short_morning() -> Morning {
+  Morning { rival: none, deal: deal.even_deal([:brioche], [:rye]) else panic("both make 6 loaves") }
 }
 
-test "a move that was chosen for an earlier round is dropped, even if it's allowed now" {
-  start = Match.single(short_round())
+test "a move that was chosen for an earlier morning is dropped, even if it's allowed now" {
+  start = Match.single(short_morning())
   var current = copy start
   current.play(Move { batch: 0, start: 0 }, start)
   current.play(Move { batch: 1, start: 5 }, start)
@@ -25,7 +25,7 @@ test "a move that was chosen for an earlier round is dropped, even if it's allow
 }
 
 test "a saved match is refused if it has too many mornings, or the wrong baker opens" {
-  text = json.encode(begin(short_round(), :two))
+  text = json.encode(begin(short_morning(), :two))
   score = `{"blue":6,"red":0}`
   red_opens = text.replace(`"first":"blue"`, `"first":"red"`)
   expect read_match(red_opens.replace(`"earlier":[]`, "\"earlier\":[{score}]")) is not none
@@ -56,7 +56,7 @@ test "a random match goes by pairs, keeps every morning's loaves, and outlasts s
   kitchens = ["Empty", "Café order", "Cold oven", "Wedding cake", "Empty", "Café order"]
   var rng = random.new(seed)
   var lists = deal.deal(Workload.quiet, edit rng, kitchen: kitchen)
-  var current = begin(Round { rival, deal: lists, kitchen: kitchen }, length)
+  var current = begin(Morning { rival, deal: lists, kitchen: kitchen }, length)
   var loaves = List<(Int, Int)>()
   for morning in 0..length.mornings {
     is_second = morning % 2 == 1
@@ -90,10 +90,10 @@ test "through random matches, the record has each one that was finished against 
   seed: u32,
 ) {
   var rng = random.new(seed)
-  var current = Match.single(short_round()), finished = List<(Rival, Outcome)>()
+  var current = Match.single(short_morning()), finished = List<(Rival, Outcome)>()
   for (rival, length, is_abandoned) in games {
     lists = deal.deal(Workload.quiet, edit rng)
-    current = current.followed_by(Round { rival, deal: lists }, length)
+    current = current.followed_by(Morning { rival, deal: lists }, length)
     before = current.record()
     var lead = 0
     for morning in 0..length.mornings {

@@ -1,109 +1,156 @@
-// What happens to each batch when the morning is run by its bookings.
-import ./batch { Baker, Batch }
-import ./equipment { FreeTime }
-import ./game { Game }
-import ./plans { has_a_plan }
-import ./recipes { Task }
-import ./slots { Stretch, slot_count }
+// A morning is kept as who plays, their lists, the kitchen and the moves so far. Its `Game` is
+// rebuilt from those.
+import json { Json }
+import ./batch { Baker }
+import ./deal { Deal }
+import ./game { Game, Move }
+import ./kitchen { Kitchen }
+import ./outlook { Effect, is_lost }
+import ./rival { Rival }
 
-pub type Stage = unmixed | working(Task, Stretch) | rising(since: Int) | baked | spoiled
+// The rival plays red. If there's none, two people share the screen.
+pub data Morning {
+  rival: Rival?,
+  deal: Deal,
+  first: Baker = :blue,
+  moves: List<Move> = [],
+  kitchen: Kitchen = :empty,
+}
 
-// Every step of the recipe is booked, and is over by the start of this slot.
-spec fn is_done_by(batch: Batch, slot: Int) -> Bool {
-  every index, step in batch.recipe.steps {
-    batch.starts.get(index) is some(start) and start + step.length <= slot
+// Saved games have always called the kitchen "setup".
+pub Morning is Json { kitchen as "setup" }
+
+// A special order is read just as it was written.
+pub proof fn the_kitchen_reads_back(morning: Morning) {
+  claim json.try_decode<Morning>(json.encode(morning))?.kitchen == morning.kitchen
+}
+
+// `effects` has what each move did, in order.
+pub data Replay { game: Game, effects: List<Effect> }
+
+spec fn are_still_lost(effects: [Effect], game: Game) -> Bool {
+  every effect in effects {
+    every position in effect.spoiled { is_lost(game, position) }
   }
 }
 
-// The shop has opened, or the dough has had its longest rise since its last booked step.
-spec fn is_overdue(batch: Batch, slot: Int) -> Bool {
-  slot >= slot_count or any index, start in batch.starts {
-    step = batch.recipe.steps[index]
-    index == batch.starts.size - 1 and slot - (start + step.length) >= step.max_rise
+// The game after the first `count` moves. It's none if one of those isn't allowed, or if a batch
+// would start the morning spoiled.
+spec fn Morning.game_after(self, count: Int) -> Game? {
+  require 0 <= count <= @moves.size
+  decreases count
+
+  if count == 0 {
+    if not @deal.fits(@kitchen) { return none }
+    return Game(@deal.blue, @deal.red, first: @first, kitchen: @kitchen)
   }
+
+  (try @game_after(count - 1)).after(@moves[count - 1])
 }
 
-// How a batch stands during this slot. `slot_count` stands for the time after the shop has opened.
-pub fn stage_at(batch: Batch, free_time: FreeTime, slot: Int) -> Stage {
-  // A batch is only shown spoiled if no plan fits it.
-  claim if result == :spoiled { not has_a_plan(batch, free_time) }
+pub spec fn Morning.replays(self) -> Bool { @game_after(@moves.size) is not none }
 
-  // Such a batch spoils when its time runs out, and no sooner.
-  claim if not has_a_plan(batch, free_time) and result is not :working(_, _) {
-    (result == :spoiled) == is_overdue(batch, slot)
+// It's none if the lists don't fit the kitchen, or one of the moves isn't allowed.
+pub fn Morning.replay(self) -> Replay? {
+  claim identical(result?.game, @game_after(@moves.size))
+  claim if result is some(replay) { replay.effects.size == @moves.size }
+  claim if result is some(replay) { replay.game.kitchen == @kitchen }
+
+  // No batch starts a morning spoiled, and lists that fit can always be played.
+  claim if @moves.is_empty() { (result is not none) == @deal.fits(@kitchen) }
+  claim if @moves.is_empty() and result is some(replay) {
+    every batch in replay.game.batches { not batch.is_spoiled(replay.game.free_time) }
   }
 
-  // It's flour until its first booking.
-  claim if result != :spoiled {
-    (result == :unmixed) == every start in batch.starts { slot < start }
-  }
+  // A batch that any move is said to have spoiled still has no plan, so its epitaph stays true.
+  claim if result is some(replay) { are_still_lost(replay.effects, replay.game) }
 
-  // It's worked on at just the times that it's booked for, and is baked once those are all over.
-  claim every index, start in batch.starts {
-    step = batch.recipe.steps[index]
-    if start <= slot < start + step.length {
-      result is :working(task, time)
-        and task == step.task
-        and time.start == start
-        and time.end == start + step.length
+  proof a_refused_move_ends_the_replay(self, 0, @moves.size)
+  if not @deal.fits(@kitchen) { return none }
+
+  var game = Game(@deal.blue, @deal.red, first: @first, kitchen: @kitchen), effects = List<Effect>()
+  for count, move in @moves {
+    invariant effects.size == count and are_still_lost(effects, game)
+    invariant identical(some(game), @game_after(count))
+
+    proof a_refused_move_ends_the_replay(self, count + 1, @moves.size)
+    prove every position: Size {
+      if is_lost(game, position) and game.after(move) is some(next) { is_lost(next, position) }
+    } by {
+      outlook.spoiled_for_good(game, move, position)
     }
+
+    effects.push(try outlook.effect_of(game, move))
+    game.play(move) catch _ { return none }
   }
 
-  claim if result is :working(_, _) {
-    any index, start in batch.starts { start <= slot < start + batch.recipe.steps[index].length }
-  }
-
-  claim (result == :baked) == is_done_by(batch, slot)
-
-  index = batch.starts.find_last_where(start => start <= slot) else {
-    return if slot >= slot_count and batch.is_spoiled(free_time) { :spoiled } else { :unmixed }
-  }
-
-  step = batch.recipe.steps[index]
-  time = Stretch { start: batch.starts[index], end: batch.starts[index] + step.length }
-  if slot < time.end { return :working(step.task, time) }
-  if index == batch.recipe.steps.size - 1 { return :baked }
-
-  // Dough whose next step can't be booked rises for as long as it can.
-  is_stranded = index == batch.starts.size - 1 and batch.is_spoiled(free_time)
-  if is_stranded and slot >= min(time.end + step.max_rise, slot_count) { return :spoiled }
-  :rising(time.end)
+  Replay { game, effects }
 }
 
-// A finished game leaves no dough in doubt when the shop opens.
-pub proof fn ends_baked_or_spoiled(game: Game) {
-  claim if game.turn() is none {
-    every batch in game.batches {
-      stage_at(batch, game.free_time, slot_count)
-        == if has_a_plan(batch, game.free_time) { Stage.baked } else { Stage.spoiled }
-    }
-  }
+proof fn a_refused_move_ends_the_replay(morning: Morning, count: Int, later: Int) {
+  require 0 <= count <= later <= morning.moves.size
+  claim if morning.game_after(count) is none { morning.game_after(later) is none }
+  decreases later
+
+  if later > count { a_refused_move_ends_the_replay(morning, count, later - 1) }
 }
 
-// The loaves that have come out of the oven by the start of this slot.
-pub fn loaves_by(game: Game, baker: Baker, slot: Int) -> Int {
-  claim result == game.batches.sum(batch => if batch.baker == baker and is_done_by(batch, slot) {
-    Int(batch.recipe.loaves)
-  } else {
-    0
-  })
+// The move is dropped if the rules don't allow it.
+pub fn Morning.play(edit self, move: Move) {
+  spec is_taken = old (@replay() is some(replay) and replay.game.is_legal(move))
+  claim @moves == if is_taken { old @moves + [move] } else { old @moves }
+  claim identical(self, Morning { ..old self, moves: @moves })
+  claim if old @replays() { @replays() }
 
-  // The count that the morning ends on is the game's score.
-  claim if slot == slot_count { result == game.loaves(baker) }
-
-  game.batches.sum(
-    batch => if batch.baker == baker and stage_at(batch, game.free_time, slot) == :baked {
-      Int(batch.recipe.loaves)
-    } else {
-      0
-    }
-  )
+  if @replay() is some(replay) and replay.game.allows(move) { @moves.push(move) }
 }
 
-// The count starts at nothing, and never takes a loaf back.
-pub proof fn the_count_only_rises(game: Game, baker: Baker, slot: Int, later: Int) {
-  claim loaves_by(game, baker, 0) == 0
-  claim if slot <= later {
-    loaves_by(game, baker, slot) <= loaves_by(game, baker, later)
+// Each baker's loaves in one morning.
+pub data Score { blue: Size, red: Size }
+
+pub fn Score.of(self, baker: Baker) -> Size {
+  if baker == :blue { @blue } else { @red }
+}
+
+// It's none until the morning's last booking.
+pub fn Morning.score(self) -> Score? {
+  claim match @game_after(@moves.size) {
+    some(game) if game.turn() is none =>
+      result is some(score) and score.blue == game.loaves(:blue) and score.red == game.loaves(:red)
+    else => result is none
   }
+
+  game = (try @replay()).game
+  if game.turn() is not none { return none }
+  Score { blue: game.loaves(:blue), red: game.loaves(:red) }
+}
+
+pub fn Morning.is_person(self, baker: Baker) -> Bool { baker == :blue or @rival is none }
+
+// The morning as it was before the last move that a person made, or none if they've made none.
+pub fn Morning.undone(self) -> Morning? {
+  claim if result is some(earlier) {
+    earlier.moves.size < @moves.size
+      and earlier == Morning { ..self, moves: @moves[..earlier.moves.size] }
+      and earlier.replays()
+      and earlier.score() is none
+  }
+
+  replay = try @replay()
+  last = try replay.effects.find_last_where(effect => @is_person(effect.booking.baker))
+  earlier = Morning { ..self, moves: @moves[..last] }
+
+  // The move that's taken back was allowed, so the game wasn't over before it.
+  proof a_refused_move_ends_the_replay(self, last + 1, @moves.size)
+  prove @game_after(last) is some(game) and game.is_legal(@moves[last]) and game.turn() is not none
+
+  earlier
+}
+
+// The same morning from the other side: each baker gets the other's list, and the other goes first.
+pub fn Morning.swapped(self) -> Morning {
+  claim result.kitchen == @kitchen
+  claim result.replays() == @deal.fits(@kitchen)
+
+  Morning { ..self, deal: @deal.swapped(), first: @first.other(), moves: [] }
 }

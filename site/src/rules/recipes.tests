@@ -4,7 +4,7 @@ fn times_of(bread: Bread) -> Text {
   steps.map(it => "{it.task.name} {it.length} ({it.min_rise}-{it.max_rise})").join(", ")
 }
 
-// Saved rounds replay by these times, and `stet check` can't see that. Changing a row can cost
+// Saved mornings replay by these times, and `stet check` can't see that. Changing a row can cost
 // people their game, so add a new bread instead.
 test times_of {
   :pita      => "mix 1 (2-5), shape 1 (1-4), bake 1 (0-0)"

@@ -17,10 +17,10 @@ test "a good rival bakes its rye before the pita can ruin it" (seed: u8) {
 // Plays each deal from both sides. An illegal move fails the test.
 fn games_won(one: Rival, other: Rival, games: Int) -> Int {
   var won = 0
-  for round in 0..games {
-    var rng = random.new(round / 2)
+  for morning in 0..games {
+    var rng = random.new(morning / 2)
     lists = deal(:busy, edit rng)
-    side: Baker = if round % 2 == 0 { :blue } else { :red }
+    side: Baker = if morning % 2 == 0 { :blue } else { :red }
     var game = Game(lists.blue, lists.red)
     while game.turn() is some(baker) {
       rival = if baker == side { one } else { other }

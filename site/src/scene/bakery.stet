@@ -35,7 +35,7 @@ pub view Bakery() {
       <Rack baker={baker}/>
       <Figure
         baker={baker}
-        rival={if baker == :red { session.round.rival } else { none }}
+        rival={if baker == :red { session.morning.rival } else { none }}
         x={staging.baker_x(baker, @bookings, playback.time)}
         mood={mood_of(baker)}
       />

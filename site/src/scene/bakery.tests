@@ -11,7 +11,7 @@ test "the bakers' faces show who has just lost a batch" {
 }
 
 test "the played morning shows each of the shop's jobs at just its time" {
-  tab = pages.open_round([:soda], [:bagel], [(0, 22), (1, 19)], kitchen: :wedding_cake)
+  tab = pages.open_morning([:soda], [:bagel], [(0, 22), (1, 19)], kitchen: :wedding_cake)
   expect tab.count(css(".job-sign, .busy")) == 0
   tab.click("Run the morning")
   for slot in 0..=18 {

@@ -1,6 +1,6 @@
 // Each baker's rack, which has a shelf for each batch, and the dough that comes and goes from it.
+import ../rules/baking
 import ../rules/batch { Baker, Batch }
-import ../rules/morning
 import ../rules/outlook
 import ../rules/recipes { Recipe }
 import ../state/playback
@@ -11,14 +11,14 @@ import ./staging { Point, rack_middle, rack_width, shelf_spot }
 
 pub view Rack(baker: Baker) {
   live positions = outlook.batches_of(session.game, baker)
-  live loaves = morning.loaves_by(session.game, baker, playback.slot)
+  live loaves = baking.loaves_by(session.game, baker, playback.slot)
 
   left = -rack_width / 2.0
 
   <g class="rack baker-{baker.name}" transform="translate({rack_middle(baker)} 0)">
     <rect class="cupboard" x={left} y="30" width={rack_width} height="226"/>
     <rect class="signboard" x={left - 4.0} y="10" width={rack_width + 8.0} height="36" rx="7"/>
-    <text class="owner" x={left + 8.0} y="35">{words.name(session.round, baker)}</text>
+    <text class="owner" x={left + 8.0} y="35">{words.name(session.morning, baker)}</text>
     if playback.has_begun {
       <text class="count" key={@loaves} x={-left - 8.0} y="37">{@loaves}</text>
     }
@@ -43,7 +43,7 @@ pub view Batches(baker: Baker) {
 
 view BatchFigure(batch: Batch, shelf: Point) {
   live stage = if playback.has_begun {
-    morning.stage_at(batch, session.game.free_time, playback.slot)
+    baking.stage_at(batch, session.game.free_time, playback.slot)
   } else {
     :unmixed
   }

@@ -38,7 +38,7 @@ pub live trial: Trial? = if @tried is some(move) and move.batch == @batch {
 pub live shown_game: Game = @trial?.game else session.game
 
 task forget_trial {
-  restart on session.round
+  restart on session.morning
 
   clear()
 }

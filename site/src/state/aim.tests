@@ -46,7 +46,7 @@ test "a booking that spoils a batch is reported" {
 }
 
 test "a booking that leaves a batch open to ruin comes with a warning" {
-  tab = pages.open_round([:rye, :pita], [:soda, :bagel], [(0, 0), (2, 3)])
+  tab = pages.open_morning([:rye, :pita], [:soda, :bagel], [(0, 0), (2, 3)])
   tab.hover("Start at 3:40")
   expect prompt(tab)[1] == "That isn’t in Red’s way. It leaves Blue’s rye at risk."
 }
@@ -61,7 +61,7 @@ test "Earlier and Later stop at the ends of the window" {
 }
 
 test "a start that was being tried is forgotten at another recipe, or at Undo" {
-  tab = pages.open_round([:pita, :rye], [:soda, :bagel], [(0, 0), (2, 3)])
+  tab = pages.open_morning([:pita, :rye], [:soda, :bagel], [(0, 0), (2, 3)])
   tab.click("Later")
   expect not tab.is_disabled("Book it")
   tab.click(each("Rye", "Undo"))

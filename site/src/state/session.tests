@@ -1,5 +1,5 @@
 import test_tabs { BrowserTab, css, open_tab, role, wait }
-import ../pages { no_matches, open_round, open_saved, records }
+import ../pages { no_matches, open_morning, open_saved, records }
 
 with test_tabs
 
@@ -13,7 +13,7 @@ test "the rival answers, and nothing can be booked while it thinks" {
 }
 
 test "the rival goes on alone once the person has nothing left" {
-  tab = open_round([:soda], [:bagel], [(0, 22)], rival: :master)
+  tab = open_morning([:soda], [:bagel], [(0, 22)], rival: :master)
   wait(10s)
   expect tab.count(css(".block.baker-red")) == 3
 }
@@ -29,7 +29,7 @@ test "Undo takes back a booking along with the rival's answer" {
 }
 
 test "between two people, Undo takes back one booking" {
-  tab = open_round([:brioche], [:rye], [(0, 1), (1, 0)])
+  tab = open_morning([:brioche], [:rye], [(0, 1), (1, 0)])
   tab.click("Undo")
   expect tab.count(css(".block")) == 1 and not tab.is_disabled("Rye")
 }
@@ -43,12 +43,12 @@ test "the game outlasts a reload, and the rival answers once though two tabs are
   expect tab.count(css(".block")) == 2 and other.count(css(".block")) == 2
 }
 
-test "a saved round whose bookings overlap is set aside" {
-  tab = open_round([:brioche], [:rye], [(0, 0), (1, 1)])
+test "a saved morning whose bookings overlap is set aside" {
+  tab = open_morning([:brioche], [:rye], [(0, 0), (1, 1)])
   expect tab.count(css(".block")) == 0 and tab.is_visible("Sourdough")
 }
 
-test "the rival still answers when the round can't be saved" {
+test "the rival still answers when the morning can't be saved" {
   tab = open_tab("/")
   tab.click("Start at 3:00")
   tab.set_storage_full(true)
@@ -57,7 +57,7 @@ test "the rival still answers when the round can't be saved" {
   expect pages.prompt(tab)[0] == "Your turn. The sourdough needs the bench for 20 minutes."
 }
 
-test "a saved round with two pitas against one is set aside, and a new one can be played" {
+test "a saved morning with two pitas against one is set aside, and a new one can be played" {
   text = `{"deal":{"blue":["pita","pita"],"red":["pita"]},"first":"blue","moves":[]}`
   tab = open_tab("/")
   tab.store(:local, "round", text)
@@ -68,7 +68,7 @@ test "a saved round with two pitas against one is set aside, and a new one can b
   expect tab.stored(:local, "round.unread") == text
 }
 
-const other_tabs_round = `{"deal":{"blue":["brioche"],"red":["rye"]},"first":"blue",`
+const other_tabs_morning = `{"deal":{"blue":["brioche"],"red":["rye"]},"first":"blue",`
   + `"moves":[{"batch":0,"start":0},{"batch":1,"start":5}]}`
 
 // A tab that's frozen, or in the back/forward cache, doesn't hear what the others save.
@@ -76,18 +76,18 @@ test "a tab that has fallen behind shows the newer game, and doesn't erase it" {
   tab = pages.open_finished()
   tab.click("Run the morning")
   tab.click("Skip")
-  tab.store(:local, "round", other_tabs_round, is_heard: false)
+  tab.store(:local, "round", other_tabs_morning, is_heard: false)
 
   button = each("Undo", "Swap lists", "Deal the recipes")
   if button == "Deal the recipes" { tab.click("Play again") }
   tab.click(button)
-  expect tab.stored(:local, "round") == other_tabs_round
+  expect tab.stored(:local, "round") == other_tabs_morning
   expect tab.count(css(".block")) == 2
 }
 
 test "a new morning asks again before it ends a game from another tab" {
   tab = open_tab("/")
-  tab.store(:local, "round", other_tabs_round, is_heard: false)
+  tab.store(:local, "round", other_tabs_morning, is_heard: false)
   tab.click("New morning")
   tab.click("Deal the recipes")
   expect tab.is_visible("There’s a newer game from another tab. Deal again to end it.")
@@ -95,7 +95,7 @@ test "a new morning asks again before it ends a game from another tab" {
   expect tab.count(css("dialog, .block")) == 0 and tab.count(css(".recipe")) == 6
 }
 
-test "Undo and a new morning still work when the round can't be saved" {
+test "Undo and a new morning still work when the morning can't be saved" {
   tab = open_tab("/")
   tab.set_storage_full(true)
   tab.click("Start at 3:00")
@@ -117,7 +117,7 @@ fn says_unreadable(tab: BrowserTab) -> Bool {
 }
 
 test "a saved game that can't be read is reported until the next booking" {
-  text = each("junk", "", other_tabs_round.replace(`"start":5`, `"start":1`))
+  text = each("junk", "", other_tabs_morning.replace(`"start":5`, `"start":1`))
   tab = open_saved(text)
   expect tab.texts(css(".baker-card h2")) == ["You", "Pip"] and tab.count(css(".block")) == 0
   expect tab.texts(css(".baker-blue .title strong")) == ["Sourdough", "Brioche", "Pita"]
@@ -132,7 +132,7 @@ test "a saved game that can't be read is reported until the next booking" {
   expect not says_unreadable(tab)
 }
 
-test "a booking or a deal ends that report, even if the round can't be saved" {
+test "a booking or a deal ends that report, even if the morning can't be saved" {
   tab = open_saved("junk")
   tab.set_storage_full(each(false, true))
   button = each("Start at 3:00", "Deal the recipes")
@@ -142,7 +142,7 @@ test "a booking or a deal ends that report, even if the round can't be saved" {
 }
 
 test "a first visit or a good save is never reported as unreadable" {
-  tab = if each(false, true) { open_saved(other_tabs_round) } else { open_tab("/") }
+  tab = if each(false, true) { open_saved(other_tabs_morning) } else { open_tab("/") }
   expect not says_unreadable(tab)
 }
 

@@ -1,6 +1,6 @@
 // What takes the prompt's place once nothing is left to book.
 import icons { Icon }
-import ../rules/morning
+import ../rules/baking
 import ../rules/slots { clock_time, slot_count }
 import ../state/playback
 import ../state/session
@@ -24,13 +24,13 @@ pub view MorningBar() {
 }
 
 view Progress() {
-  live blue = morning.loaves_by(session.game, :blue, playback.slot)
-  live red = morning.loaves_by(session.game, :red, playback.slot)
+  live blue = baking.loaves_by(session.game, :blue, playback.slot)
+  live red = baking.loaves_by(session.game, :red, playback.slot)
 
   <div>
     <strong>"{clock_time(playback.slot)} a.m."</strong>
     <p>
-      "Loaves baked: {words.name(session.round, :blue)} {@blue}, {words.name(session.round, :red)} {@red}."
+      "Loaves baked: {words.name(session.morning, :blue)} {@blue}, {words.name(session.morning, :red)} {@red}."
     </p>
   </div>
 }

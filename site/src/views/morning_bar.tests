@@ -6,7 +6,7 @@ with test_tabs
 
 // A Market day match of 2, which has been won against Pip. Its page is the tallest there is.
 fn open_won_match(width: Int, height: Int) -> BrowserTab {
-  today = pages.round_of(
+  today = pages.morning_of(
     [:croissant, :challah, :brioche, :pretzel, :focaccia],
     [:sourdough, :rye, :ciabatta, :baguette, :pita],
     [

@@ -18,15 +18,15 @@ table reputation(rival: Rival) -> Str {
 
 const default_order = Order { station: :oven, start: 12, length: 3 }
 
-live opening_order = if session.round.kitchen is :special_order(order) {
+live opening_order = if session.morning.kitchen is :special_order(order) {
   order
 } else {
   default_order
 }
 
 pub view NewMorning(on.close) {
-  var rival = session.round.rival
-  var workload = session.round.deal.workload()
+  var rival = session.morning.rival
+  var workload = session.morning.deal.workload()
 
   // It's none while Special order is chosen.
   var standard: Kitchen? = Kitchen.empty

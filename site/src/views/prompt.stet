@@ -43,9 +43,9 @@ view Headline() {
     if aim.trial is some(trial) {
       {words.proposal(trial.effect.booking)}
     } else if aim.batch is some(position) {
-      {words.instruction(session.round, session.game.batches[position])}
+      {words.instruction(session.morning, session.game.batches[position])}
     } else {
-      "{words.name(session.round, :red)} is thinking…"
+      "{words.name(session.morning, :red)} is thinking…"
     }
   </strong>
 }
@@ -55,9 +55,9 @@ pub view Detail() {
 
   <p class.spoils={@effect is some(effect) and not effect.spoiled.is_empty()}>
     if aim.trial is some(trial) {
-      {words.forecast(session.round, session.game, trial.game, trial.effect)}
+      {words.forecast(session.morning, session.game, trial.game, trial.effect)}
     } else if @effect is some(effect) {
-      {words.report(session.round, session.game, effect)}
+      {words.report(session.morning, session.game, effect)}
     } else {
       {first_advice}
     }

@@ -35,7 +35,7 @@ test "the preview names a clash of the other baker's batches" {
 // Baking the rye at 5:00 has the longest preview of a million that were tried on random market
 // days.
 fn open_before_long_preview() -> BrowserTab {
-  tab = pages.open_round(
+  tab = pages.open_morning(
     [:challah, :rye, :baguette, :bagel, :soda],
     [:sourdough, :croissant, :brioche, :focaccia, :pita],
     [

@@ -14,7 +14,7 @@ import ./track { Bar }
 pub view RecipeRows(baker: Baker) {
   <section
     class="recipes baker-{baker.name}"
-    aria-label="{words.whose(session.round, baker)} recipes"
+    aria-label="{words.whose(session.morning, baker)} recipes"
   >
     for position in outlook.batches_of(session.game, baker) { <RecipeRow position={position}/> }
   </section>
@@ -49,7 +49,7 @@ view RecipeRow(position: Size) {
       <Method recipe={recipe}/>
     </div>
     <div class="track">
-      if words.epitaph(session.round, session.effects, position) is some(epitaph) {
+      if words.epitaph(session.morning, session.effects, position) is some(epitaph) {
         <p class="epitaph">{epitaph}</p>
       }
       for index in 0..recipe.steps.size {

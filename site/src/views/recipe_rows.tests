@@ -1,10 +1,10 @@
 import test_tabs { BrowserTab, css }
-import ../pages { label_of, open_after, open_round, open_standoff }
+import ../pages { label_of, open_after, open_morning, open_standoff }
 
 with test_tabs
 
 test "a row draws its bookings, and the rise between them" {
-  tab = open_round([:brioche], [:rye], [(0, 0), (1, 10), (0, 6)])
+  tab = open_morning([:brioche], [:rye], [(0, 0), (1, 10), (0, 6)])
   expect label_of(tab, "#recipe-brioche .station-mixer .booked") == "Mix at 3:00–3:30"
   expect label_of(tab, "#recipe-brioche .station-bench .booked") == "Shape at 4:00–4:10"
   expect tab.attribute(css(".rise"), "style") == "left: 12.5%; width: 12.5%;"
@@ -12,14 +12,14 @@ test "a row draws its bookings, and the rise between them" {
 }
 
 test "each kind of bar begins and ends where its times are" {
-  tab = open_round([:challah], [:croissant], [(0, 1), (1, 20), (0, 9)])
+  tab = open_morning([:challah], [:croissant], [(0, 1), (1, 20), (0, 9)])
   place = "left: 37.5%; width: 12.5%;"
   expect tab.attribute(css("#recipe-challah .station-bench .booked"), "style") == place
   expect tab.attribute(css(".equipment .station-bench .block"), "style") == place
   expect tab.attribute(css(".rise"), "style") == "left: 12.5%; width: 25%;"
 
   // The rye's bake has to fall between 4:30 and 5:30, and the pita's can start from 5:30.
-  pita = open_round([:pita, :soda], [:rye], [(0, 10), (2, 2), (0, 13), (2, 6)])
+  pita = open_morning([:pita, :soda], [:rye], [(0, 10), (2, 2), (0, 13), (2, 6)])
   expect pita.attribute(css("#recipe-rye .window"), "style") == "left: 37.5%; width: 25%;"
   expect pita.attribute(css(".opening:has(#start-15)"), "style")
       ?.starts_with("left: 62.5%; width: 4.16")
@@ -40,7 +40,7 @@ test "the timeline is marked every half hour" {
 }
 
 test "the longest badge fits beside the longest name" {
-  tab = open_round([:soda], [:bagel], [(0, 0), (1, 2)])
+  tab = open_morning([:soda], [:bagel], [(0, 0), (1, 2)])
   tab.click("Later")
   expect tab.texts(css("#recipe-soda .standing")) == ["Would be safe"]
   expect not tab.overflows_horizontally(css("#recipe-soda .about"))
@@ -119,7 +119,7 @@ fn icon_in(tab: BrowserTab, selector: Str) -> Text? {
 }
 
 test "every step has the icon of its equipment, and no two of those are alike" {
-  tab = open_round([:brioche], [:rye], [])
+  tab = open_morning([:brioche], [:rye], [])
   var seen = Set<Text>()
   for station in ["mixer", "bench", "oven"] {
     icon = icon_in(tab, ".equipment .station-{station} h2") else panic("it has a path")

@@ -12,7 +12,9 @@ pub view Scoreboard() {
 
   <section id="scoreboard" class="scoreboard" aria-label="Scoreboard">
     <h2>"Morning {current.earlier.size + 1} of {current.length.mornings}"</h2>
-    <p class="kitchen"><span class="wide-only">"Kitchen: "</span>{session.round.kitchen.label()}</p>
+    <p class="kitchen">
+      <span class="wide-only">"Kitchen: "</span>{session.morning.kitchen.label()}
+    </p>
     <ol>
       for index, score in @scores key index {
         <li>
@@ -25,7 +27,7 @@ pub view Scoreboard() {
       "Total"
       for baker in Baker.all {
         <b class="baker-{baker.name}">
-          "{words.name(session.round, baker)} {matches.total(@scores, baker)}"
+          "{words.name(session.morning, baker)} {matches.total(@scores, baker)}"
         </b>
       }
     </p>

@@ -157,7 +157,7 @@ test "a match that begins with Wedding cake goes on to Empty" {
 
 test "total loaves decide a match, whoever won more mornings" {
   // Red's brioche makes 6 loaves, and its soda bread 4. Blue only bakes its bagels.
-  today = pages.round_of([:rye, :bagel], [:brioche, :soda], [], first: :red)
+  today = pages.morning_of([:rye, :bagel], [:brioche, :soda], [], first: :red)
   tab = pages.open_match_at(:four, [(8, 7), (3, 2), (9, 8)], today)
   pages.book(tab, [
     "soda 3:00", "rye 6:50", "soda 3:30", "bagel 3:20", "brioche 3:50", "bagel 4:10",

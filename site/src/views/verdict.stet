@@ -7,9 +7,9 @@ pub view Verdict(on.new_morning) {
 
   <section class="verdict">
     <hgroup role="alert">
-      <h2>{words.verdict(session.round, session.game)}</h2>
+      <h2>{words.verdict(session.morning, session.game)}</h2>
       if current.final_scores() is some(scores) {
-        <h2 class="match">{words.match_verdict(session.round, scores)}</h2>
+        <h2 class="match">{words.match_verdict(session.morning, scores)}</h2>
       }
     </hgroup>
     <div>

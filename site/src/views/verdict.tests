@@ -1,5 +1,5 @@
 import test_tabs { BrowserTab, css, wait }
-import ../pages { open_finished, open_round }
+import ../pages { open_finished, open_morning }
 
 with test_tabs
 
@@ -14,10 +14,10 @@ test "the verdict names whoever baked more" {
   expect verdict_of(open_finished(rival: :master)) == ["Gaspard wins, 4 loaves to 2."]
   expect verdict_of(open_finished()) == ["Red wins, 4 loaves to 2."]
 
-  won = open_round([:soda], [:bagel], [(0, 18), (1, 21), (0, 21)], rival: :baker)
+  won = open_morning([:soda], [:bagel], [(0, 18), (1, 21), (0, 21)], rival: :baker)
   expect verdict_of(won) == ["You win, 4 loaves to 0."]
 
-  tied = open_round([:soda], [:bagel], [(0, 20), (1, 17)])
+  tied = open_morning([:soda], [:bagel], [(0, 20), (1, 17)])
   expect verdict_of(tied) == ["It’s a tie, at 0 loaves each."]
   expect tied.texts(css(".epitaph")) == ["Given up", "Given up"]
 }
@@ -27,7 +27,7 @@ test "one loaf is enough for either baker to win, and only the loser looks glum"
   expect verdict_of(blue) == ["Blue wins, 8 loaves to 7."]
   expect blue.count(css(".baker-blue.is-glad, .baker-red.is-glum")) == 2
 
-  red = open_round(
+  red = open_morning(
     [:pita, :soda],
     [:pretzel, :focaccia],
     [(0, 0), (2, 1), (0, 3), (2, 4), (0, 5), (2, 7), (1, 22), (3, 21)],
@@ -35,7 +35,7 @@ test "one loaf is enough for either baker to win, and only the loser looks glum"
   expect verdict_of(red) == ["Red wins, 3 loaves to 2."]
   expect red.count(css(".baker-red.is-glad, .baker-blue.is-glum")) == 2
 
-  tied = open_round([:soda], [:bagel], [(0, 0), (1, 2), (0, 3), (1, 7), (1, 10)])
+  tied = open_morning([:soda], [:bagel], [(0, 0), (1, 2), (0, 3), (1, 7), (1, 10)])
   expect verdict_of(tied) == ["It’s a tie, at 4 loaves each."]
   expect tied.count(css(".is-glad")) == 2
 }
