@@ -3,6 +3,7 @@ import ./commands
 import ./scene/bakery { Bakery }
 import ./state/aim
 import ./state/playback
+import ./state/save { Loss }
 import ./state/session
 import ./views/baker_card { BakerCard }
 import ./views/equipment { Equipment }
@@ -16,7 +17,7 @@ import ./views/track { Playhead }
 import ./views/verdict { Verdict }
 
 // Nothing is saved except by a function that first checks that this tab has seen the saved match.
-claim never uses Storage.set except [session.book, session.replace_match]
+claim never uses Storage.set except [save.add_move, save.replace_match]
 
 type Dialog = new_morning | help
 
@@ -25,14 +26,8 @@ var dialog: Dialog? = none
 view Page() {
   <main class="bakery light" on.keydown={commands.press(event)}>
     <Masthead/>
-    if session.is_save_lost {
-      <p class="alert warning" role="alert">
-        if session.is_record_lost {
-          "Your saved game and your record of matches couldn’t be read, so both start afresh."
-        } else {
-          "Your saved game couldn’t be read, so this is a new one."
-        }
-      </p>
+    if save.loss is some(loss) {
+      <p class="alert warning" role="alert">{notice_of(loss)}</p>
     }
     if session.current_match.length != :single { <Scoreboard/> }
     <Stage/>
@@ -40,6 +35,14 @@ view Page() {
     if @dialog == :new_morning { <NewMorning on.close={@dialog = none}/> }
     if @dialog == :help { <Help on.close={@dialog = none}/> }
   </main>
+}
+
+fn notice_of(loss: Loss) -> Str {
+  match loss {
+    :game => "Your saved game couldn’t be read, so this is a new one."
+    :game_and_record =>
+      "Your saved game and your record of matches couldn’t be read, so both start afresh."
+  }
 }
 
 view Masthead() {
