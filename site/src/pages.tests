@@ -25,7 +25,7 @@ pub fn morning_of(
     deal: even_deal(blue, red) else panic("the page only loads an even deal"),
     first,
     moves: moves.map(((batch, start)) => Move { batch, start }),
-    kitchen: kitchen,
+    kitchen,
   }
 }
 
@@ -114,7 +114,8 @@ pub fn match_after(length: MatchLength, mornings: [List<Text>], rival: Rival? = 
   var current = Match.single(opening).followed_by(opening, length)
   for index, bookings in mornings {
     if index > 0 {
-      current = current.next_morning(lists) else panic("the morning isn't over")
+      current = current.next_morning(0) else panic("the morning isn't over")
+      if index % 2 == 0 { current = matches.with_lists(current, lists) }
     }
 
     for booking in bookings {

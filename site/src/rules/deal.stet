@@ -99,3 +99,18 @@ pub fn deal(workload: Workload, edit rng: Rng, kitchen: Kitchen = :empty) -> Dea
     if even_deal(blue, red) is some(even) { return even }
   }
 }
+
+// New lists of the same length, for a match's next pair of mornings. If the kitchen has no even
+// deal of that length, these are played again. Only lists that were saved by hand can come to that.
+pub fn Deal.dealt_afresh(self, kitchen: Kitchen, seed: u64) -> Deal {
+  claim if can_deal(@workload(), kitchen) {
+    count = @workload().recipes_each
+    result.fits(kitchen) and result.blue.size == count and result.red.size == count
+  } else {
+    result == self
+  }
+
+  if not can_deal(@workload(), kitchen) { return self }
+  var rng = random.new(seed)
+  deal(@workload(), edit rng, kitchen: kitchen)
+}

@@ -2,9 +2,10 @@
 // the record of the matches before it.
 import json { Json }
 import ./batch { Baker }
-import ./deal { Deal }
 import ./game { Move }
 import ./kitchen { standard_kitchens }
+import ./plans
+import ./recipes { Bread }
 import ./record { Outcome, Record }
 import ./rival { Rival }
 import ./morning as morning { Morning, Score }
@@ -106,8 +107,8 @@ pub fn Match.swapped(self) -> Match? {
   Match { ..self, today: @today.swapped() }
 }
 
-// It's none until today's last booking, and on the last morning. `fresh` is for a new pair.
-pub fn Match.next_morning(self, fresh: Deal) -> Match? {
+// It's none until today's last booking, and on the last morning. A new pair is dealt from `seed`.
+pub fn Match.next_morning(self, seed: u64) -> Match? {
   claim (result is none) == (@today.score() is none or @earlier.size + 1 == @length.mornings)
 
   // Today's loaves are added once, and no earlier morning changes.
@@ -127,7 +128,7 @@ pub fn Match.next_morning(self, fresh: Deal) -> Match? {
         and next.deal.blue == @today.deal.red
         and next.deal.red == @today.deal.blue
     } else {
-      next.deal == fresh and match @today.kitchen {
+      next.deal == @today.deal.dealt_afresh(next.kitchen, seed) and match @today.kitchen {
         :special_order(_) => next.kitchen == @today.kitchen
         else => any i in 0..4 {
           @today.kitchen == standard_kitchens[i] and next.kitchen == standard_kitchens[(i + 1) % 4]
@@ -137,14 +138,19 @@ pub fn Match.next_morning(self, fresh: Deal) -> Match? {
   }
 
   // No morning of a match has lists that don't fit its kitchen.
-  claim if result is some(next) and fresh.fits(@today.kitchen.next()) { next.today.replays() }
+  claim if result is some(next) { next.today.replays() }
 
   if @is_last_morning() { return none }
   score = try @today.score()
   today = if @today.first == :blue {
     @today.swapped()
   } else {
-    Morning { rival: @today.rival, deal: fresh, kitchen: @today.kitchen.next() }
+    kitchen = @today.kitchen.next()
+    prove every bread: Bread { kitchen is :special_order(_) or kitchen.has_room_for(bread) } by {
+      plans.every_recipe_fits_a_standard_kitchen(bread, kitchen)
+    }
+
+    Morning { rival: @today.rival, deal: @today.deal.dealt_afresh(kitchen, seed), kitchen }
   }
 
   Match { ..self, today, earlier: @earlier + [score] }

@@ -1,5 +1,5 @@
 import random { Rng }
-import ./deal { Workload }
+import ./deal { Deal, Workload }
 import ./kitchen { Kitchen }
 
 fn begin(opening: Morning, length: MatchLength) -> Match {
@@ -9,6 +9,11 @@ fn begin(opening: Morning, length: MatchLength) -> Match {
 // A match in any position, without playing the earlier mornings. Page tests use it too.
 pub fn match_at(length: MatchLength, earlier: [(Size, Size)], today: Morning) -> Match {
   Match { today, length, earlier: earlier.map(((blue, red)) => Score { blue, red }) }
+}
+
+// The same match, with these lists in place of today's.
+pub fn with_lists(current: Match, lists: Deal) -> Match {
+  Match { ..current, today: Morning { ..current.today, deal: lists } }
 }
 
 fn short_morning() -> Morning {
@@ -37,7 +42,7 @@ test "a saved match is refused if it has too many mornings, or the wrong baker o
 fn play_out(edit current: Match, edit rng: Rng) -> (Int, Int) {
   var game = current.today.replay()?.game else panic("it replays")
   while rng.choice(game.moves()) is some(move) {
-    expect current.next_morning(current.today.deal) is none
+    expect current.next_morning(0) is none
     expect current.scores(true) == current.earlier
     seen = copy current
     current.play(move, seen)
@@ -56,7 +61,7 @@ test "a random match goes by pairs, keeps every morning's loaves, and outlasts s
   kitchens = ["Empty", "Café order", "Cold oven", "Wedding cake", "Empty", "Café order"]
   var rng = random.new(seed)
   var lists = deal.deal(Workload.quiet, edit rng, kitchen: kitchen)
-  var current = begin(Morning { rival, deal: lists, kitchen: kitchen }, length)
+  var current = begin(Morning { rival, deal: lists, kitchen }, length)
   var loaves = List<(Int, Int)>()
   for morning in 0..length.mornings {
     is_second = morning % 2 == 1
@@ -77,9 +82,13 @@ test "a random match goes by pairs, keeps every morning's loaves, and outlasts s
     expect total(scores, :red) == loaves.sum(it => it.1)
     expect read_match(json.encode(current)) == current
 
-    fresh = deal.deal(Workload.quiet, edit rng, kitchen: kitchen)
-    if is_second { lists = fresh }
-    next = current.next_morning(fresh)
+    next_seed = u64(rng.below(1_000_000))
+    var dealer = random.new(next_seed)
+    if is_second {
+      lists = deal.deal(Workload.quiet, edit dealer, kitchen: kitchen)
+    }
+
+    next = current.next_morning(next_seed)
     expect (next is none) == (morning == length.mornings - 1)
     if next is some(following) { current = copy following }
   }
@@ -98,7 +107,7 @@ test "through random matches, the record has each one that was finished against 
     var lead = 0
     for morning in 0..length.mornings {
       if morning > 0 {
-        current = current.next_morning(lists) else panic("the morning is over")
+        current = current.next_morning(seed) else panic("the morning is over")
       }
 
       expect current.record() == before

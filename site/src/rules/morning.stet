@@ -120,6 +120,10 @@ pub fn Morning.score(self) -> Score? {
     else => result is none
   }
 
+  // Only lists that fit their kitchen can have been played.
+  claim if result is not none { @deal.fits(@kitchen) }
+
+  proof a_refused_move_ends_the_replay(self, 0, @moves.size)
   game = (try @replay()).game
   if game.turn() is not none { return none }
   Score { blue: game.loaves(:blue), red: game.loaves(:red) }

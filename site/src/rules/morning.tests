@@ -42,7 +42,7 @@ test "through a random morning, saving loses nothing and Undo goes back to a per
     edit rng,
     kitchen: kitchen,
   )
-  var morning = Morning { rival, deal: lists, first, kitchen: kitchen }
+  var morning = Morning { rival, deal: lists, first, kitchen }
   var game = Game(morning.deal.blue, morning.deal.red, first: first, kitchen: kitchen)
   var before_person: Morning? = none
   while rng.choice(game.moves()) is some(move) {

@@ -1,6 +1,6 @@
 // The match that's being played, what a player can do to it, and the rival's part in it.
 import random
-import ../rules/deal { Workload, can_deal, deal }
+import ../rules/deal { Workload, deal }
 import ../rules/game { Move }
 import ../rules/kitchen { Kitchen }
 import ../rules/matches { MatchLength }
@@ -30,7 +30,7 @@ pub fn undo() {
 
 // Returns false if it finds a newer match, as `save.replace_match` does.
 pub fn start(rival: Rival?, workload: Workload, kitchen: Kitchen, length: MatchLength) -> Bool {
-  var rng = fresh_rng()
+  var rng = random.new(fresh_seed())
   opening = Morning { rival, deal: deal(workload, edit rng, kitchen: kitchen), kitchen }
   save.replace_match(@current_match.followed_by(opening, length))
 }
@@ -40,23 +40,13 @@ pub fn swap_lists() {
 }
 
 pub fn next_morning() {
-  var rng = fresh_rng()
-  (workload, kitchen) = (@morning.deal.workload(), @morning.kitchen.next())
-
-  // Only lists that were saved by hand can fit a kitchen that has no deal of their length.
-  fresh = if can_deal(workload, kitchen) {
-    deal(workload, edit rng, kitchen: kitchen)
-  } else {
-    @morning.deal
-  }
-
-  if @current_match.next_morning(fresh) is some(next) { _ = save.replace_match(next) }
+  if @current_match.next_morning(fresh_seed()) is some(next) { _ = save.replace_match(next) }
 }
 
-fn fresh_rng() -> random.Rng { random.new(Random.bytes(8).load_le64(0)) }
+fn fresh_seed() -> u64 { Random.bytes(8).load_le64(0) }
 
 pub fn choice_of(rival: Rival) -> Move? {
-  var rng = fresh_rng()
+  var rng = random.new(fresh_seed())
   rival.choose(@game, edit rng)
 }
 
