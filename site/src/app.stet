@@ -1,20 +1,17 @@
 import icons { Icon }
 import ./commands
-import ./scene/bakery { Bakery }
 import ./state/aim
 import ./state/playback
 import ./state/save { Loss }
 import ./state/session
-import ./views/baker_card { BakerCard }
 import ./views/equipment { Equipment }
 import ./views/help { Help }
 import ./views/morning_bar { MorningBar }
 import ./views/new_morning { NewMorning }
 import ./views/prompt { Prompt }
 import ./views/recipe_rows { RecipeRows }
-import ./views/scoreboard { Scoreboard }
+import ./views/stage { Stage }
 import ./views/track { Playhead }
-import ./views/verdict { Verdict }
 
 // Nothing is saved except by a function that first checks that this tab has seen the saved match.
 claim never uses Storage.set except [save.add_move, save.replace_match]
@@ -29,8 +26,7 @@ view Page() {
     if save.loss is some(loss) {
       <p class="alert warning" role="alert">{notice_of(loss)}</p>
     }
-    if session.current_match.length != :single { <Scoreboard/> }
-    <Stage/>
+    <Stage on.new_morning={@dialog = :new_morning}/>
     <BookingSheet/>
     if @dialog == :new_morning { <NewMorning on.close={@dialog = none}/> }
     if @dialog == :help { <Help on.close={@dialog = none}/> }
@@ -63,16 +59,6 @@ view Masthead() {
       </button>
     </div>
   </header>
-}
-
-// The bakers' cards make way for the scene when the morning is played.
-view Stage() {
-  <div id="stage" class="stage" class.booking={not playback.has_begun}>
-    if not playback.has_begun { <BakerCard baker={:blue}/> }
-    <Bakery/>
-    if not playback.has_begun { <BakerCard baker={:red}/> }
-    if playback.is_over { <Verdict on.new_morning={@dialog = :new_morning}/> }
-  </div>
 }
 
 view BookingSheet() {

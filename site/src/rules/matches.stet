@@ -62,6 +62,17 @@ pub fn salvage_record(text: Str) -> Record? {
   saved.at("past").decode<Record>() catch _ { return none }
 }
 
+// The page only calls it a match if it has several mornings.
+pub fn Match.is_single_morning(self) -> Bool { @length == :single }
+
+// A match of several mornings is under way from its deal until its last booking.
+pub fn Match.is_under_way(self) -> Bool {
+  claim result
+    == (@length != :single and (@earlier.size + 1 < @length.mornings or @today.score() is none))
+
+  not @is_single_morning() and @final_scores() is none
+}
+
 pub fn Match.is_last_morning(self) -> Bool { @earlier.size + 1 == @length.mornings }
 
 // Makes a move that was chosen while looking at `seen`. It's dropped if the match has moved on
@@ -103,7 +114,7 @@ pub fn Match.swapped(self) -> Match? {
   claim (result is none) == (@length != :single)
   claim if result is some(next) { next == Match { ..self, today: @today.swapped() } }
 
-  if @length != :single { return none }
+  if not @is_single_morning() { return none }
   Match { ..self, today: @today.swapped() }
 }
 
@@ -186,7 +197,7 @@ pub fn Match.final_scores(self) -> List<Score>? {
     == (@length != :single and @earlier.size + 1 == @length.mornings and @today.score() is not none)
   claim if result is some(all) { all == @scores(true) and all.size == @length.mornings }
 
-  if @length == :single or not @is_last_morning() { return none }
+  if @is_single_morning() or not @is_last_morning() { return none }
   @earlier + [try @today.score()]
 }
 

@@ -19,20 +19,8 @@ pub live is_over = @slot == slot_count
 pub fn play() {
   claim never uses Storage.set
 
-  if not @has_begun or @is_over {
-    @time = 0.0
-    show_bakery()
-  }
-
   @has_begun = true
   @is_playing = true
-}
-
-// This scrolls no further than it has to. The masthead is just above these, and its Undo would come
-// to rest under the pointer.
-fn show_bakery() {
-  if session.current_match.length != :single { Window.scroll_into_view("scoreboard") }
-  Window.scroll_into_view("stage")
 }
 
 pub fn pause() {

@@ -22,6 +22,17 @@ pub live is_persons_turn = @turn is some(baker) and @morning.is_person(baker)
 pub live record = @current_match.record()
 pub live can_undo = @morning.undone() is not none
 
+// What a new deal would cut short. A single morning only counts once a person has booked in it.
+pub type Stake = whole_match | single_game
+
+pub live stake: Stake? = if @current_match.is_under_way() {
+  :whole_match
+} else if @can_undo and @turn is not none {
+  :single_game
+} else {
+  none
+}
+
 pub fn book(move: Move) { save.add_move(move) }
 
 pub fn undo() {

@@ -6,6 +6,16 @@ import ../state/playback
 import ../state/session
 import ../words
 import ./prompt { Detail }
+import ./stage
+
+// Run the morning and Replay scroll, but Play doesn't, so that Pause takes its place.
+fn run_morning() {
+  claim never uses Storage.set
+
+  playback.go_to(0)
+  playback.play()
+  stage.scroll_into_view()
+}
 
 pub view MorningBar() {
   <div class="prompt">
@@ -15,7 +25,7 @@ pub view MorningBar() {
     } else {
       <div role="status"><strong>"There’s nothing left to book."</strong><Detail/></div>
       <div class="controls">
-        <button class="primary" autofocus on.click={playback.play()}>
+        <button class="primary" autofocus on.click={run_morning()}>
           <Icon name={icons.sunrise}/>"Run the morning"
         </button>
       </div>
@@ -36,6 +46,16 @@ view Progress() {
 }
 
 view Controls() {
+  fn toggle() {
+    if playback.is_playing {
+      playback.pause()
+    } else if playback.is_over {
+      run_morning()
+    } else {
+      playback.play()
+    }
+  }
+
   <div class="controls">
     <input
       type="range"
@@ -46,10 +66,7 @@ view Controls() {
       value={playback.slot}
       on.input={playback.go_to(value)}
     />
-    <button
-      class="toggle"
-      on.click={if playback.is_playing { playback.pause() } else { playback.play() }}
-    >
+    <button class="toggle" on.click={toggle()}>
       if playback.is_playing {
         <Icon name={icons.pause}/>"Pause"
       } else {

@@ -67,6 +67,12 @@ test "in a single morning, Run the morning shows the bakery and stops short of U
   expect undo.y + undo.height <= 0.0
 }
 
+test "in a window too short for both, Run the morning shows the bakery before the scoreboard" {
+  tab = open_won_match(1366, 360)
+  _ = click_and_wait(tab, "Run the morning")
+  expect is_in_window(tab, css(".scene"), 360) and not is_in_window(tab, css(".scoreboard"), 360)
+}
+
 test "whatever the window and its scroll, the morning's buttons leave a safe spot and the save" {
   set_time_limit(120s)
   (width, height) = each((1366, 650), (1280, 480), (900, 600), (740, 360), (390, 800))

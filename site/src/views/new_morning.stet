@@ -35,8 +35,6 @@ pub view NewMorning(on.close) {
   var order_length: OrderLength = @opening_order.length
   var length = MatchLength.single
   var was_behind = false
-  live is_in_a_match =
-    session.current_match.length != :single and session.current_match.final_scores() is none
 
   // It's none if the special order would run past 7:00.
   live kitchen: Kitchen? = if @standard is none {
@@ -128,9 +126,9 @@ pub view NewMorning(on.close) {
       </fieldset>
       if @was_behind {
         <small role="alert">"There’s a newer game from another tab. Deal again to end it."</small>
-      } else if @is_in_a_match {
+      } else if session.stake == :whole_match {
         <small>"This ends the match you’re in."</small>
-      } else if session.can_undo and session.turn is not none {
+      } else if session.stake == :single_game {
         <small>"This ends the game you’re in."</small>
       }
       <footer>

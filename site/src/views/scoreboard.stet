@@ -5,12 +5,12 @@ import ../state/playback
 import ../state/session
 import ../words
 
-pub view Scoreboard() {
+pub view Scoreboard(...section) {
   live scores = session.current_match.scores(playback.is_over)
 
   current = session.current_match
 
-  <section id="scoreboard" class="scoreboard" aria-label="Scoreboard">
+  <section class="scoreboard" aria-label="Scoreboard" ...>
     <h2>"Morning {current.earlier.size + 1} of {current.length.mornings}"</h2>
     <p class="kitchen">
       <span class="wide-only">"Kitchen: "</span>{session.morning.kitchen.label()}

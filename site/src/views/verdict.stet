@@ -13,7 +13,7 @@ pub view Verdict(on.new_morning) {
       }
     </hgroup>
     <div>
-      if current.length == :single {
+      if current.is_single_morning() {
         <button on.click={session.swap_lists()}>"Swap lists"</button>
       }
       if current.is_last_morning() {
