@@ -184,6 +184,13 @@ test "an order can be chosen and dealt with the keys alone" {
   expect_only_job(tab, "bench", "5:10–6:00")
 }
 
+test "on a phone, Special order has a row to itself" {
+  tab = open_tab("/")
+  tab.resize(390, 800)
+  tab.click("New morning")
+  expect tab.bounding_box("Special order").width > 2.0 * tab.bounding_box("Wedding cake").width
+}
+
 test "on a phone, the three choices and Deal the recipes are reached without scrolling sideways" {
   tab = open_tab("/")
   tab.resize(390, 800)

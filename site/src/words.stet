@@ -5,6 +5,7 @@ import ./rules/clashes { Pair }
 import ./rules/deal { Workload }
 import ./rules/game { Game }
 import ./rules/kitchen { Kitchen }
+import ./rules/kitchen_choice { Ruling }
 import ./rules/matches { total }
 import ./rules/morning { Morning, Score }
 import ./rules/outlook { Booking, Effect, Status }
@@ -218,7 +219,12 @@ pub fn left_out(kitchen: Kitchen) -> Text? {
   "The order leaves no room for {names}, which won’t be dealt."
 }
 
-pub fn no_deal(workload: Workload) -> Text {
-  "The other recipes can’t make two even lists of {workload.recipes_each}. "
-    + "Choose shorter lists, or change the order."
+// Why New morning won't deal. It's none if it will.
+pub fn refusal(ruling: Ruling, workload: Workload) -> Text? {
+  match ruling {
+    :too_late => "The order has to be finished by 7:00."
+    :no_even_lists(_) => "The other recipes can’t make two even lists of {workload.recipes_each}. "
+      + "Choose shorter lists, or change the order."
+    :accepted(_) => none
+  }
 }

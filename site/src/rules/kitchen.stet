@@ -27,12 +27,14 @@ pub type Kitchen = empty | cafe_order | cold_oven | wedding_cake | special_order
 
 pub const standard_kitchens: List<Kitchen> = [:empty, :cafe_order, :cold_oven, :wedding_cake]
 
+pub const special_order_label = "Special order"
+
 pub table Kitchen.label(self) -> Str {
   :empty            => "Empty"
   :cafe_order       => "Café order"
   :cold_oven        => "Cold oven"
   :wedding_cake     => "Wedding cake"
-  :special_order(_) => "Special order"
+  :special_order(_) => special_order_label
 }
 
 // The kitchen for a match's next pair of mornings.

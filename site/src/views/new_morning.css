@@ -28,9 +28,9 @@ fieldset { display: block; margin: 0; padding: 0; border: 0; }
 .order-note small { display: block; margin-top: 0.4rem; }
 .order-note [role="alert"] { color: var(--alarm); font-weight: 700; }
 
-/* The fifth kitchen has a row to itself, just above its own choices. */
+/* A choice with fields of its own has a row to itself, just above them. */
 @media (max-width: 760px) {
-  .choice:nth-child(5) { grid-column: 1 / -1; }
+  .choice.has-fields { grid-column: 1 / -1; }
 }
 
 @media (forced-colors: active) {
