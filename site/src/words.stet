@@ -166,6 +166,15 @@ pub fn epitaph(morning: Morning, effects: [Effect], position: Size) -> Text? {
   "Shut out by {culprit} ({booking.task.station.name}, {booking.time.clock_times()})"
 }
 
+// Both verdicts are worded here. Their claims spell the sentences out again, so as to check it.
+fn announce(morning: Morning, blue: Int, red: Int, tie: Str, prize: Str) -> Text {
+  if blue == red { return "{tie}, at {blue} loaves each." }
+
+  winner: Baker = if blue > red { :blue } else { :red }
+  wins = if is_you(morning, winner) { "win" } else { "wins" }
+  "{name(morning, winner)} {wins}{prize}, {max(blue, red)} loaves to {min(blue, red)}."
+}
+
 pub fn verdict(morning: Morning, game: Game) -> Text {
   // The baker with more loaves is named as the winner, and equal counts are a tie.
   claim every baker: Baker {
@@ -178,12 +187,7 @@ pub fn verdict(morning: Morning, game: Game) -> Text {
     }
   }
 
-  (blue, red) = (game.loaves(:blue), game.loaves(:red))
-  if blue == red { return "It’s a tie, at {blue} loaves each." }
-
-  winner: Baker = if blue > red { :blue } else { :red }
-  wins = if is_you(morning, winner) { "win" } else { "wins" }
-  "{name(morning, winner)} {wins}, {max(blue, red)} loaves to {min(blue, red)}."
+  announce(morning, game.loaves(:blue), game.loaves(:red), tie: "It’s a tie", prize: "")
 }
 
 pub fn match_verdict(morning: Morning, scores: [Score]) -> Text {
@@ -199,11 +203,7 @@ pub fn match_verdict(morning: Morning, scores: [Score]) -> Text {
   }
 
   (blue, red) = (total(scores, :blue), total(scores, :red))
-  if blue == red { return "The match is tied, at {blue} loaves each." }
-
-  winner: Baker = if blue > red { :blue } else { :red }
-  wins = if is_you(morning, winner) { "win" } else { "wins" }
-  "{name(morning, winner)} {wins} the match, {max(blue, red)} loaves to {min(blue, red)}."
+  announce(morning, blue, red, tie: "The match is tied", prize: " the match")
 }
 
 pub fn record_against(record: Record, rival: Rival) -> Text {
