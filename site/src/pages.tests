@@ -37,12 +37,9 @@ pub fn open_morning(
   rival: Rival? = none,
   kitchen: Kitchen = :empty,
 ) -> BrowserTab {
+  morning = morning_of(blue, red, moves, rival: rival, kitchen: kitchen)
   tab = open_tab("/")
-  tab.store(
-    :local,
-    "round",
-    json.encode(morning_of(blue, red, moves, rival: rival, kitchen: kitchen)),
-  )
+  tab.store(:local, "round", json.encode(morning))
   tab.reload()
   tab
 }
